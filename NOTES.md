@@ -1,0 +1,19 @@
+# Notes
+
+## Open questions
+- **How far does a product's band reach?** SPEC.md says "its band, widened by that width". We take the width as the whole band, so it reaches half the width to each side of the product's frequency, as a channel's bandwidth does. If the whole width was meant on each side, reports list too little.
+- **Is a carrier a product?** We start at order 2, harmonics included. Order 1 would list every receiver against the transmitter that it's tuned to. So a report doesn't warn of a transmitter that sits directly on someone else's receiver.
+- **What is "reordered"?** We cover both readings: a reader may switch ranking between two pages, and a plan may be uploaded with its channels in another order.
+
+## Rules that must always hold
+1. No near miss is left out. A report has every product that comes within the margin of a receiver, once for each such receiver, or else it says that it failed.
+2. Nothing else is listed: no product beyond the margin, and none above the order that I chose.
+3. A product's width is the sum of |k| times each contributor's bandwidth.
+4. Paging gives me every row exactly once, even if I switch ranking or come back later.
+5. A report stays with the plan revision that it was computed from, and never changes once it's finished.
+6. A report that was accepted gets finished, even if the server crashes.
+7. Nobody else can see or change my plans and reports.
+
+## Other rules
+- A product and its negative are one product. It's shown with the signs that make its frequency positive, or at 0 Hz with its first coefficient positive.
+- A product exactly at the margin is listed.
