@@ -1,0 +1,3 @@
+# Near-miss product reports
+
+An HTTP service for frequency coordinators, which SPEC.md describes.

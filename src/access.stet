@@ -1,0 +1,34 @@
+// Who may do what: a coordinator may do anything with their own plans and reports, and nothing with
+// anyone else's. Handlers look inside rows only through these functions.
+import error
+import server/http
+import server/private_rows { Reader }
+import server/saved_state { Tx }
+import ./plan { Plan }
+import ./state { State }
+
+// Who is asking. The field is private, so that handlers can't test a role or read a row themselves.
+pub check Viewer { reader: Reader }
+
+pub fn viewer_for(caller: http.SignedIn<Text>) -> Viewer {
+  claim result.reader.owner == caller.id
+
+  Viewer { reader: private_rows.read_as(caller.id) }
+}
+
+// Who a change is for, which a handler can't set. Use this inside a change, so that a proof of the
+// rules knows it too.
+pub fn writer_for(tx: Tx) -> Viewer {
+  claim result.reader.owner == tx.user_id
+
+  Viewer { reader: private_rows.read_as(tx.user_id) }
+}
+
+// The coordinator whose rows the viewer works with, which is the first part of each row's key.
+pub fn Viewer.owner(self) -> Str { @reader.owner }
+
+// Someone else's row gets 404, as if it didn't exist.
+pub fn revision(state: State, viewer: Viewer, plan_id: Str, number: Int) -> Plan {
+  stored = error.found(state.revisions.get((viewer.owner(), plan_id, number)))
+  error.found(stored.read(viewer.reader))
+}

@@ -1,0 +1,47 @@
+// Tests of the whole server that find each route by themselves, and of accounts.
+import server/access_test { Customer }
+import server/request_search
+import server/scenarios { anonymous, day, wait }
+import server/two_worlds
+import ./scenes { gala, log_in, sign_up }
+
+fn with_server(scenario: fn()) { scenarios.run(main, scenario) }
+
+fn set_up_customer(name: Str) -> Customer {
+  (owner, spare) = (sign_up(name), log_in(name))
+  plan_id = owner.post("/plans", gala.replace("Gala", name).replace("Desk", name)).text_at("id")
+  expect owner.get("/plans/{plan_id}/revisions/1").status() == 200
+  Customer { people: [owner], leavers: [(spare, spare.new_request("POST", "/logout", ""))] }
+}
+
+test "each route keeps coordinators apart" with scenarios {
+  set_time_limit(5m)
+  access_test.run(with_server, set_up_customer)
+}
+
+// This sends thousands of generated requests, and fails if one breaks a rule in state.stet, causes
+// a panic or gets a 500.
+test "no sequence of requests breaks a rule" (seed: request_search.Seed) with scenarios {
+  request_search.run(with_server, seed, set_up_customer)
+}
+
+// This runs in two worlds, and Ann uploads her plan in only one. Then Bo and a guest try every
+// route, and the test fails if they're sent anything different.
+test "nobody else can tell that Ann has a plan" with scenarios {
+  two_worlds.run(with_server, worlds => {
+    (ann, bo) = (set_up_customer("ann").people[0], set_up_customer("bo").people[0])
+    _ = worlds.secretly(owner: ann, outsiders: [bo, anonymous()], () => {
+      id = ann.post("/plans", gala).text_at("id")
+      ann.get("/plans/{id}/revisions/1")
+    })
+  })
+}
+
+test "an old session needs the password to delete the account" with scenarios {
+  with_server(() => {
+    ann = sign_up("ann")
+    wait(day)
+    expect ann.delete("/me").status() == 403
+    expect ann.call("DELETE", "/me", `{"password":"ann password"}`).status() == 204
+  })
+}
