@@ -2,10 +2,10 @@
 // anyone else's. Handlers look inside rows only through these functions.
 import error
 import server/http
-import server/private_rows { Reader }
+import server/private_rows { Private, Reader }
 import server/saved_state { Tx }
 import ./plan { Plan }
-import ./state { State }
+import ./state { PlanHead, State }
 
 // Who is asking. The field is private, so that handlers can't test a role or read a row themselves.
 pub check Viewer { reader: Reader }
@@ -27,8 +27,22 @@ pub fn writer_for(tx: Tx) -> Viewer {
 // The coordinator whose rows the viewer works with, which is the first part of each row's key.
 pub fn Viewer.owner(self) -> Str { @reader.owner }
 
+// Returns none if the row is someone else's. Lists call this for each row.
+pub fn Viewer.read<T: Copy + Owned>(self, stored: Private<T>) -> T? {
+  claim (result is not none) == (stored.owner == @reader.owner)
+
+  stored.read(@reader)
+}
+
 // Someone else's row gets 404, as if it didn't exist.
+fn Viewer.found<T: Copy + Owned>(self, stored: Private<T>?) -> T {
+  error.found(@read(error.found(stored)))
+}
+
+pub fn plan_head(state: State, viewer: Viewer, plan_id: Str) -> PlanHead {
+  viewer.found(state.plans.get((viewer.owner(), plan_id)))
+}
+
 pub fn revision(state: State, viewer: Viewer, plan_id: Str, number: Int) -> Plan {
-  stored = error.found(state.revisions.get((viewer.owner(), plan_id, number)))
-  error.found(stored.read(viewer.reader))
+  viewer.found(state.revisions.get((viewer.owner(), plan_id, number)))
 }

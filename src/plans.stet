@@ -4,12 +4,18 @@ import json { Json }
 import server/http { Created, Reply, Request, Response, SignedIn }
 import server/private_rows { Private }
 import server/verbs { Verbs }
-import ./access
+import ./access { Viewer }
 import ./plan { Channels, Name, Plan, by_name }
-import ./state { database }
+import ./state { PlanHead, State, database }
 
 pub fn add_routes(edit router: http.Router<Text>) {
-  router.with(http.Options { max_body: 2 << 20 }, group => group.write("POST /plans", create))
+  router.with(http.Options { max_body: 2 << 20 }, group => {
+    group.write("POST /plans", create)
+    group.write("PUT /plans/:id", revise)
+  })
+
+  router.read("GET /plans", list)
+  router.read("GET /plans/:id", show_latest)
   router.read("GET /plans/:id/revisions/:revision", show_revision)
 }
 
@@ -37,16 +43,63 @@ fn create(caller: SignedIn<Text>, request: Request, upload: Upload) -> Response 
   new = upload.to_plan()
   database.write(request, caller, (state, tx) => {
     viewer = access.writer_for(tx)
-    id = tx.new_id()
-    state.revisions.insert((viewer.owner(), id, 1), Private(tx.user_id, new))
-    Created(PlanSummary { id, name: new.name, revision: 1 }).respond()
+    Created(save_revision(edit state, viewer, tx.new_id(), 1, new)).respond()
+  })
+}
+
+fn revise(caller: SignedIn<Text>, request: Request, id: Str, upload: Upload) -> Response {
+  new = upload.to_plan()
+  database.write(request, caller, (state, tx) => {
+    viewer = access.writer_for(tx)
+    latest = access.plan_head(state, viewer, id).revision
+    http.json_of(200, save_revision(edit state, viewer, id, latest + 1, new))
+  })
+}
+
+fn save_revision(
+  edit state: State,
+  viewer: Viewer,
+  id: Str,
+  revision: Int,
+  new: Plan,
+) -> PlanSummary {
+  owner = viewer.owner()
+  state.revisions.insert((owner, id, revision), Private(owner, new))
+  state.plans.put((owner, id), Private(owner, PlanHead { name: new.name, revision }))
+  PlanSummary { id, name: new.name, revision }
+}
+
+type PageSize = Int where 1 <= it <= 200
+data Wanted is http.Query { cursor: Text = "", limit: PageSize = 50 }
+
+data PlanList { plans: List<PlanSummary>, next: Text? }
+PlanList is Json { writes_null = true }
+
+fn list(caller: SignedIn<Text>, request: Request, wanted: Wanted) -> PlanList {
+  database.read(request, state => {
+    viewer = access.viewer_for(caller)
+    rows = state.plans.all().under(viewer.owner())
+    page = rows.page(wanted.cursor, wanted.limit, ((_, id), stored) => {
+      head = try viewer.read(stored)
+      PlanSummary { id, name: head.name, revision: head.revision }
+    })
+
+    PlanList { plans: page.items, next: page.next }
+  })
+}
+
+fn show_latest(caller: SignedIn<Text>, request: Request, id: Str) -> PlanReply {
+  database.read(request, state => {
+    viewer = access.viewer_for(caller)
+    reply_for(state, viewer, id, access.plan_head(state, viewer, id).revision)
   })
 }
 
 fn show_revision(caller: SignedIn<Text>, request: Request, id: Str, revision: Int) -> PlanReply {
-  database.read(request, state => {
-    Plan { name, transmitters, receivers } =
-      access.revision(state, access.viewer_for(caller), id, revision)
-    PlanReply { id, name, revision, transmitters, receivers }
-  })
+  database.read(request, state => reply_for(state, access.viewer_for(caller), id, revision))
+}
+
+fn reply_for(state: State, viewer: Viewer, id: Str, revision: Int) -> PlanReply {
+  Plan { name, transmitters, receivers } = access.revision(state, viewer, id, revision)
+  PlanReply { id, name, revision, transmitters, receivers }
 }

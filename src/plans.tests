@@ -1,3 +1,4 @@
+import tasks
 import server/scenarios { kill, start }
 import ./main
 import ./scenes { gala, sign_up }
@@ -31,6 +32,35 @@ test "a plan that makes no sense is refused" {
       `{"name":"Empty","transmitters":[],"receivers":[]}`,
     ] {
       expect ann.post("/plans", bad).status() == 400
+    }
+  })
+}
+
+test "an upload adds a revision, and leaves the earlier one as it was" {
+  scenarios.run(main.main, () => {
+    ann = sign_up("ann")
+    id = ann.post("/plans", gala).text_at("id")
+    first = ann.get("/plans/{id}").body
+    expect ann.put("/plans/{id}", gala.replace("Gala", "Encore")).int_at("revision") == 2
+    expect ann.get("/plans/{id}").text_at("name") == "Encore"
+    expect ann.get("/plans/{id}/revisions/1").body == first
+    expect ann.get("/plans/{id}/revisions/3").status() == 404
+    expect ann.get("/plans").body
+      == `{"plans":[{"id":"` + id + `","name":"Encore","revision":2}],"next":null}`
+  })
+}
+
+test "uploads at the same time each get a revision of their own" {
+  scenarios.run(main.main, () => {
+    ann = sign_up("ann")
+    id = ann.post("/plans", gala).text_at("id")
+    revisions = simulate(only: [], () => tasks.map_index(3, i => {
+      ann.put("/plans/{id}", gala.replace("Gala", "Take {i}")).int_at("revision")
+    }))
+
+    expect revisions.sorted() == [2, 3, 4]
+    for i, revision in revisions {
+      expect ann.get("/plans/{id}/revisions/{revision}").text_at("name") == "Take {i}"
     }
   })
 }

@@ -3,9 +3,14 @@
 import server/private_rows { Private }
 import server/saved_state { Tx }
 import server/store
-import ./plan { Plan }
+import ./plan { Name, Plan }
+
+// A plan's latest revision, and its name there.
+pub data PlanHead { name: Name, revision: Int }
 
 pub type State {
+  // By owner and plan id.
+  pub plans: store.Table<(Text, Text), Private<PlanHead>> = store.Table(),
   // By owner, plan id and revision number, which counts from 1.
   pub revisions: store.Table<(Text, Text, Int), Private<Plan>, store.OnDisk> = store.Table(),
 }
@@ -16,7 +21,8 @@ pub const database = saved_state.Database<State>.new()
 
 // Deletes a removed member's data. The library calls it as that member.
 pub fn State.remove_member(edit self, edit tx: Tx, _member_id: Str) {
-  State { revisions: _ } = self  // A new table won't compile until it's listed here.
+  State { plans: _, revisions: _ } = self  // A new table won't compile until it's listed here.
+  _ = @plans.remove_range(:under(tx.user_id))
   _ = @revisions.remove_range(:under(tx.user_id))
 }
 
@@ -26,12 +32,34 @@ pub State is saved_state.Stored {
   // This runs after every change, whichever route or job made it. If a rule is broken, nothing is
   // saved.
   fn rules(before: State, after: State, edit tx: Tx) {
-    State { revisions } = after  // A new table won't compile until it's listed here.
+    State { plans, revisions } = after  // A new table won't compile until it's listed here.
 
-    own_revisions = revisions.all_changes(before.revisions, ((owner, _, _), _, now) => {
-      owner == tx.user_id and (now is none or now?.owner == owner)
+    own_plans = plans.all_changes(before.plans, ((owner, _), _, now) => is_own(tx, owner, now))
+    tx.guard_rule("a coordinator changes only their own plans", own_plans)
+
+    own_revisions =
+      revisions.all_changes(before.revisions, ((owner, _, _), _, now) => is_own(tx, owner, now))
+    tx.guard_rule("a coordinator changes only their own revisions", own_revisions)
+
+    revisions_fixed = revisions.all_changes(before.revisions, ((owner, id, _), was, now) => {
+      was is none or (now is none and not plans.has((owner, id)))
     })
 
-    tx.guard_rule("a coordinator changes only their own revisions", own_revisions)
+    tx.guard_rule("a revision stays as it is for as long as its plan exists", revisions_fixed)
+
+    few_revisions = revisions.all_changes(before.revisions, ((owner, _, _), _, now) => {
+      now is none or revisions.count_under(owner) <= 10_000
+    })
+
+    tx.guard_rule(
+      "a coordinator has at most 10,000 revisions",
+      few_revisions,
+      message: "Your plans have 10,000 revisions between them. Delete a plan first.",
+    )
   }
+}
+
+// Whether a row is under the key of the user that this change is for, and readable only by them.
+fn is_own<T>(tx: Tx, key_owner: Str, row: Private<T>?) -> Bool {
+  key_owner == tx.user_id and (row is none or row?.owner == tx.user_id)
 }

@@ -19,20 +19,34 @@ fn plan_named(name: Str) -> Plan {
 }
 
 fn add_plan(edit state: State, owner: Str, id: Str) {
+  state.plans.put((owner, id), Private(owner, PlanHead { name: "Gala", revision: 1 }))
   state.revisions.put((owner, id, 1), Private(owner, plan_named("Gala")))
 }
 
 test "a coordinator changes only their own plans" {
   expect is_allowed("ann", state => add_plan(edit state, "ann", "q"))
   expect not is_allowed("bo", state => add_plan(edit state, "ann", "q"))
-  expect not is_allowed("bo", state => state.revisions.remove(("ann", "p", 1)))
+  expect not is_allowed("bo", state => state.plans.remove(("ann", "p")))
   anns = Private("ann", plan_named("Gala"))
   expect not is_allowed("bo", state => state.revisions.put(("bo", "q", 1), anns))
+}
+
+test "a revision stays as it is for as long as its plan exists" {
+  encore = Private("ann", plan_named("Encore"))
+  expect is_allowed("ann", state => state.revisions.put(("ann", "p", 2), encore))
+  expect not is_allowed("ann", state => state.revisions.put(("ann", "p", 1), encore))
+  expect not is_allowed("ann", state => state.revisions.remove(("ann", "p", 1)))
+}
+
+test "a coordinator has at most 10,000 revisions" {
+  expect is_allowed("ann", state => for i in 1..10_000 { add_plan(edit state, "ann", "{i}") })
+  expect not is_allowed("ann", state => for i in 1..10_001 { add_plan(edit state, "ann", "{i}") })
 }
 
 test "a removed member's data is deleted, and nobody else's is" {
   var state = State {}, tx = saved_state.fake_tx("ann", Moment.epoch())
   for owner in ["ann", "bo"] { add_plan(edit state, owner, "p") }
   state.remove_member(edit tx, "ann")
+  expect state.plans.all().keys() == [("bo", "p")]
   expect state.revisions.all().keys() == [("bo", "p", 1)]
 }
