@@ -1,0 +1,28 @@
+// Plans for tests.
+import ./plan { Channel, Channels, Plan }
+
+// Makes a plan from each channel's centre and bandwidth.
+pub fn plan_of(transmitters: [(Int, Int)], receivers: [(Int, Int)]) -> Plan {
+  Plan { name: "Sample", transmitters: channels(transmitters), receivers: channels(receivers) }
+}
+
+fn channels(bands: [(Int, Int)]) -> Channels {
+  List.filled_by(bands.size, i => {
+    Channel { name: "{i.zero_pad(4)}", centre_hz: bands[i].0, bandwidth_hz: bands[i].1 }
+  })
+}
+
+// These are small, so that ties, touching edges and products at 0 Hz are common.
+type SmallCentre = Int where 1 <= it <= 60
+pub type SmallWidth = Int where 0 <= it <= 9
+pub type SmallOrder = Int where 2 <= it <= 5
+type SmallBands = List<(SmallCentre, SmallWidth)> where 1 <= it.size <= 4
+
+pub data SmallPlan { transmitters: SmallBands, receivers: SmallBands }
+
+pub fn SmallPlan.plan(self) -> Plan {
+  plan_of(
+    @transmitters.map(((centre, width)) => (Int(centre), Int(width))),
+    @receivers.map(((centre, width)) => (Int(centre), Int(width))),
+  )
+}
