@@ -1,18 +1,30 @@
 // Finds a plan's near misses, by trying every product up to the chosen order.
-import ./plan { Plan }
+import ./coverage { Band, Coverage }
+import ./plan { Channel, Hertz, Plan }
 import ./product { Criteria, NearMiss, Term, gap_hz, lowest_order }
 
 pub data TooManyRows {}
 
 // Returns every near miss, in no useful order. Fails if there are more than `max_rows`.
 pub fn near_misses(plan: Plan, criteria: Criteria, max_rows: Size) -> List<NearMiss> {
-  search = Search { plan, criteria, max_rows }
+  zones = Coverage(plan.receivers.map(receiver => zone_of(receiver, criteria.margin_hz)))
+  search = Search { plan, criteria, max_rows, zones }
   var terms = List<Term>(), found = List<NearMiss>()
   search.visit(edit terms, Totals { order: 0, frequency_hz: 0, width_hz: 0 }, edit found)
   found
 }
 
-type Search { plan: Plan, criteria: Criteria, max_rows: Size }
+type Search { plan: Plan, criteria: Criteria, max_rows: Size, zones: Coverage }
+
+// A band in half hertz, so that its edges are whole numbers.
+fn band_of(centre_hz: Int, width_hz: Int) -> Band {
+  Band { low: 2 * centre_hz - width_hz, high: 2 * centre_hz + width_hz }
+}
+
+// A receiver's band, with the margin on each side.
+fn zone_of(receiver: Channel, margin_hz: Hertz) -> Band {
+  band_of(receiver.centre_hz, receiver.bandwidth_hz + 2 * margin_hz)
+}
 
 // The sums over a product's terms, which the search carries along so as not to add them up again.
 data Totals { order: Int, frequency_hz: Int, width_hz: Int }
@@ -51,6 +63,8 @@ fn is_upright(terms: [Term], frequency_hz: Int) -> Bool {
 
 fn Search.check_receivers(self, terms: [Term], totals: Totals, edit found: List<NearMiss>) {
   Totals { order, frequency_hz, width_hz } = totals
+  if not @zones.touches(band_of(frequency_hz, width_hz)) { return }
+
   for receiver, channel in @plan.receivers {
     gap = gap_hz(frequency_hz, width_hz, channel)
     if gap > @criteria.margin_hz { continue }
