@@ -5,7 +5,7 @@ import server/http
 import server/private_rows { Private, Reader }
 import server/saved_state { Tx }
 import ./plan { Plan }
-import ./state { PlanHead, State }
+import ./state { PlanHead, Report, State }
 
 // Who is asking. The field is private, so that handlers can't test a role or read a row themselves.
 pub check Viewer { reader: Reader }
@@ -45,4 +45,8 @@ pub fn plan_head(state: State, viewer: Viewer, plan_id: Str) -> PlanHead {
 
 pub fn revision(state: State, viewer: Viewer, plan_id: Str, number: Int) -> Plan {
   viewer.found(state.revisions.get((viewer.owner(), plan_id, number)))
+}
+
+pub fn report(state: State, viewer: Viewer, report_id: Str) -> Report {
+  viewer.found(state.reports.get((viewer.owner(), report_id)))
 }

@@ -13,7 +13,9 @@ import server/saved_state
 import server/saved_state_disk
 import ./access
 import ./accounts
+import ./computing
 import ./plans
+import ./reports
 import ./state { database }
 
 // A saved row can only be read for its owner, once they've signed in or in a change that's made for
@@ -23,6 +25,8 @@ claim never uses private_rows.read_as except [access.viewer_for, access.writer_f
 fn add_routes(edit router: http.Router<Text>) {
   accounts.add_routes(edit router)
   plans.add_routes(edit router)
+  reports.add_routes(edit router)
+  computing.add_workers(edit router)
   router.health("/healthz", () => true)
 }
 

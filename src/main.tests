@@ -3,7 +3,7 @@ import server/access_test { Customer }
 import server/request_search
 import server/scenarios { anonymous, day, wait }
 import server/two_worlds
-import ./scenes { gala, log_in, sign_up }
+import ./scenes { finished_report, gala, log_in, sign_up }
 
 fn with_server(scenario: fn()) { scenarios.run(main, scenario) }
 
@@ -11,6 +11,7 @@ fn set_up_customer(name: Str) -> Customer {
   (owner, spare) = (sign_up(name), log_in(name))
   plan_id = owner.post("/plans", gala.replace("Gala", name).replace("Desk", name)).text_at("id")
   expect owner.get("/plans/{plan_id}/revisions/1").status() == 200
+  _ = finished_report(owner, plan_id, `{"max_order":3,"margin_hz":50000}`)
   Customer { people: [owner], leavers: [(spare, spare.new_request("POST", "/logout", ""))] }
 }
 

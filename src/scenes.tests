@@ -1,5 +1,7 @@
 // Helpers for tests that run the real server on a simulated network, disk and clock.
-import server/scenarios { TestClient, anonymous, as_user }
+import json { Json }
+import server/scenarios { Reply, TestClient, anonymous, as_user, becomes_true }
+import ./plan { Channels, Plan }
 
 pub fn sign_up(name: Str) -> TestClient {
   as_user(name).with_login(anonymous().post("/join", "name={name}&password={name}+password", :form))
@@ -16,3 +18,18 @@ pub const gala = `{"name":"Gala","transmitters":[`
   + `{"name":"B","centre_hz":500400000,"bandwidth_hz":200000},`
   + `{"name":"A","centre_hz":500000000,"bandwidth_hz":200000}],`
   + `"receivers":[{"name":"Desk","centre_hz":500000000,"bandwidth_hz":100000}]}`
+
+data Upload is Json { name: Text, transmitters: Channels, receivers: Channels }
+
+// Returns the new plan's id.
+pub fn upload(client: TestClient, plan: Plan) -> Text {
+  body = Upload { name: plan.name, transmitters: plan.transmitters, receivers: plan.receivers }
+  client.post("/plans", json.encode(body)).text_at("id")
+}
+
+// Asks for a report, and returns its status once it's no longer pending.
+pub fn finished_report(client: TestClient, plan_id: Str, criteria: Str) -> Reply {
+  path = "/reports/{client.post("/plans/{plan_id}/reports", criteria).text_at("id")}"
+  expect becomes_true(1m, () => client.get(path).text_at("status") != "pending")
+  client.get(path)
+}

@@ -4,15 +4,45 @@ import server/private_rows { Private }
 import server/saved_state { Tx }
 import server/store
 import ./plan { Name, Plan }
+import ./product { Criteria, NearMiss }
 
 // A plan's latest revision, and its name there.
 pub data PlanHead { name: Name, revision: Int }
+
+// `outcome` is none until the report has been computed.
+pub data Report {
+  plan_id: Text,
+  revision: Int,
+  criteria: Criteria,
+  requested_at: Moment,
+  outcome: Outcome?,
+}
+
+// A report that's ready has the size of each of its runs (see ranking.stet).
+pub type Outcome = ready(List<Size>) | too_many_rows
+
+pub data ReportIndexes { plan: store.Index<(Text, Text)> }
+
+pub ReportIndexes is store.Indexes<(Text, Text), Private<Report>> {
+  fn add_keys(edit self, key: (Text, Text), stored: Private<Report>) {
+    @plan.add((key.0, stored.read_for_index(@plan).plan_id))
+  }
+}
+
+// Each chunk of a run but the last has this many rows. Saved reports depend on it.
+pub const chunk_rows = 500
+pub data Chunk { rows: List<NearMiss> }
 
 pub type State {
   // By owner and plan id.
   pub plans: store.Table<(Text, Text), Private<PlanHead>> = store.Table(),
   // By owner, plan id and revision number, which counts from 1.
   pub revisions: store.Table<(Text, Text, Int), Private<Plan>, store.OnDisk> = store.Table(),
+  // By owner and report id.
+  pub reports: store.Table<(Text, Text), Private<Report>, store.InMemory, ReportIndexes> =
+    store.Table(),
+  // By owner, report id, run and position in the run.
+  pub chunks: store.Table<(Text, Text, Int, Int), Private<Chunk>, store.OnDisk> = store.Table(),
 }
 
 pub State is store.Tables
@@ -21,18 +51,23 @@ pub const database = saved_state.Database<State>.new()
 
 // Deletes a removed member's data. The library calls it as that member.
 pub fn State.remove_member(edit self, edit tx: Tx, _member_id: Str) {
-  State { plans: _, revisions: _ } = self  // A new table won't compile until it's listed here.
+  // A new table won't compile until it's listed here.
+  State { plans: _, revisions: _, reports: _, chunks: _ } = self
   _ = @plans.remove_range(:under(tx.user_id))
+  _ = @reports.remove_range(:under(tx.user_id))
+  _ = @chunks.remove_range(:under(tx.user_id))
   _ = @revisions.remove_range(:under(tx.user_id))
 }
 
 pub State is saved_state.Stored {
   keeps_members = true
+  keeps_jobs = true
 
   // This runs after every change, whichever route or job made it. If a rule is broken, nothing is
   // saved.
   fn rules(before: State, after: State, edit tx: Tx) {
-    State { plans, revisions } = after  // A new table won't compile until it's listed here.
+    // A new table won't compile until it's listed here.
+    State { plans, revisions, reports, chunks } = after
 
     own_plans = plans.all_changes(before.plans, ((owner, _), _, now) => is_own(tx, owner, now))
     tx.guard_rule("a coordinator changes only their own plans", own_plans)
@@ -56,6 +91,12 @@ pub State is saved_state.Stored {
       few_revisions,
       message: "Your plans have 10,000 revisions between them. Delete a plan first.",
     )
+
+    own_reports = reports.all_changes(
+      before.reports,
+      ((owner, _), _, now) => is_own(tx, owner, now),
+    ) and chunks.all_changes(before.chunks, ((owner, _, _, _), _, now) => is_own(tx, owner, now))
+    tx.guard_rule("a coordinator changes only their own reports", own_reports)
   }
 }
 

@@ -1,0 +1,135 @@
+// Computes reports in the background. A job is saved with each new report, so a crash can't lose
+// one. The same plan and criteria always give the same chunks, so a try can start from the top.
+import cores
+import error
+import json { Json }
+import tasks
+import server/http
+import server/jobs
+import server/private_rows { Private }
+import server/rules
+import server/saved_state { Operator, Tx }
+import ./access
+import ./plan { Plan }
+import ./product { Criteria, NearMiss }
+import ./ranking
+import ./search
+import ./state { Chunk, Outcome, State, chunk_rows, database }
+
+pub const max_products = 1_000_000_000
+pub const max_rows = 1_000_000  // which still fits in a spreadsheet
+
+const chunks_per_change = 20  // Other writers wait for each change.
+
+data ReportKey { owner: Text, id: Text }
+ReportKey is Json { is_saved = true }
+
+data PendingReports {}
+
+PendingReports is jobs.Queue {
+  name = "reports"
+  Value = ReportKey
+}
+
+// A report stays pending until it's finished or deleted, however long the disk is full.
+const job_options = jobs.Options {
+  give_up: :not_ever,
+  max_concurrent: 2,
+  try_timeout: 6h,
+  limits: tasks.Limits { cpu: :total(10m) },
+}
+
+// Call this in the change that adds the report.
+pub fn schedule(edit tx: Tx, report_id: Str) {
+  key = ReportKey { owner: tx.user_id, id: report_id }
+  PendingReports {}.add(edit tx, key.owner, key)
+}
+
+pub fn add_workers(edit router: http.Router<Text>) {
+  database.background(edit router, operator => {
+    PendingReports {}.run(
+      database,
+      :exact,
+      job => run_job(operator, job.value),
+      (state, tx, key, outcome) => finish(edit state, edit tx, operator, key, outcome),
+      job_options,
+    )
+  })
+}
+
+data Work { key: ReportKey, plan: Plan, criteria: Criteria }
+
+// Returns none if the report has been deleted.
+fn run_job(operator: Operator, key: ReportKey) -> Outcome? {
+  work = try database.change(rules.no_caller(), (state, tx) => load(state, edit tx, operator, key))
+  compute(operator, work)
+}
+
+fn load(state: State, edit tx: Tx, operator: Operator, key: ReportKey) -> Work? {
+  if not state.reports.has((key.owner, key.id)) { return none }
+  tx.act_for(operator, key.owner)
+  viewer = access.writer_for(tx)
+  report = access.report(state, viewer, key.id)
+  plan = access.revision(state, viewer, report.plan_id, report.revision)
+  Work { key, plan, criteria: report.criteria }
+}
+
+// Finds and saves the report's rows. Returns none if it's deleted meanwhile.
+fn compute(operator: Operator, work: Work) -> Outcome? {
+  computed = cores.compute(() => {
+    rows = search.near_misses(work.plan, work.criteria, max_rows)
+    Frozen.of(ranking.into_runs(rows, work.criteria.max_order))
+  }) catch search.TooManyRows(_) {
+    return :too_many_rows
+  }
+
+  runs = computed else fail error.new(503, "the search was interrupted")
+  for run, rows in runs.value {
+    for batch, batch_rows in rows.chunks(chunk_rows * chunks_per_change) {
+      is_wanted = database.change(rules.no_caller(), (state, tx) => {
+        save_rows(
+          edit state,
+          edit tx,
+          operator,
+          work.key,
+          run,
+          batch * chunks_per_change,
+          batch_rows,
+        )
+      })
+
+      if not is_wanted { return none }
+    }
+  }
+
+  :ready(runs.value.map(rows => Size(rows.size)))
+}
+
+// Returns false if the report has been deleted.
+fn save_rows(
+  edit state: State,
+  edit tx: Tx,
+  operator: Operator,
+  key: ReportKey,
+  run: Int,
+  first_chunk: Int,
+  rows: [NearMiss],
+) -> Bool {
+  ReportKey { owner, id } = key
+  if not state.reports.has((owner, id)) { return false }
+  tx.act_for(operator, owner)
+  for i, part in rows.chunks(chunk_rows) {
+    state.chunks.put((owner, id, run, first_chunk + i), Private(owner, Chunk { rows: part }))
+  }
+
+  true
+}
+
+fn finish(edit state: State, edit tx: Tx, operator: Operator, key: ReportKey, outcome: Outcome?) {
+  ReportKey { owner, id } = key
+  if not state.reports.has((owner, id)) { return }
+  tx.act_for(operator, owner)
+  var report = access.report(state, access.writer_for(tx), id)
+  report.outcome = outcome
+  state.reports.put((owner, id), Private(owner, report))
+}

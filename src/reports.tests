@@ -1,0 +1,74 @@
+import tasks
+import server/scenarios { wait }
+import ./main
+import ./scenes { finished_report, gala, sign_up, upload }
+import ./samples { plan_of }
+
+with scenarios
+
+const third_order = `{"max_order":3,"margin_hz":50000}`
+
+test "a report is computed in the background, from the revision that it was asked for" {
+  scenarios.run(main.main, () => {
+    ann = sign_up("ann")
+    plan_id = ann.post("/plans", gala).text_at("id")
+    accepted = ann.post("/plans/{plan_id}/reports", third_order)
+    expect accepted.status() == 202 and accepted.text_at("status") == "pending"
+    expect accepted.json_at("is_outdated") == "false"
+
+    // This moves B out of harm's way.
+    expect ann.put("/plans/{plan_id}", gala.replace("500400000", "600000000")).status() == 200
+    wait(1s)
+    first = ann.get("/reports/{accepted.text_at("id")}")
+    expect first.text_at("status") == "ready" and first.int_at("row_count") == 1
+    expect first.int_at("revision") == 1 and first.json_at("is_outdated") == "true"
+
+    latest = finished_report(ann, plan_id, third_order)
+    expect latest.int_at("revision") == 2 and latest.int_at("row_count") == 0
+    again = finished_report(ann, plan_id, `{"max_order":3,"margin_hz":50000,"revision":1}`)
+    expect again.int_at("revision") == 1 and again.int_at("row_count") == 1
+    expect ann.get("/plans/{plan_id}/reports").int_at("reports.size") == 3
+  })
+}
+
+test "a report that can't be computed is refused" {
+  scenarios.run(main.main, () => {
+    ann = sign_up("ann")
+    plan_id = upload(ann, plan_of(List.filled(100, (500, 2)), [(500, 2)]))
+    path = "/plans/{plan_id}/reports"
+    expect ann.post(path, `{"max_order":1,"margin_hz":0}`).status() == 400
+    expect ann.post(path, `{"max_order":16,"margin_hz":0}`).status() == 400
+    expect ann.post(path, `{"max_order":2,"margin_hz":-1}`).status() == 400
+    expect ann.post(path, `{"max_order":2,"margin_hz":0,"revision":2}`).status() == 404
+    for max_order in [5, 15] {
+      refusal = ann.post(path, "\{\"max_order\":{max_order},\"margin_hz\":0}")
+      expect refusal.status() == 422 and refusal.text_at("error") == "too_many_products"
+    }
+
+    expect ann.get(path).int_at("reports.size") == 0
+  })
+}
+
+// This runs many times, each with a different fault inside `simulate`: a crash, a power loss, a
+// full disk or a failed sync, at each write and sync in turn.
+test "whatever fails, an accepted report is finished, and a retry doesn't ask for it twice" {
+  scenarios.run(main.main, () => {
+    ann = sign_up("ann")
+    path = "/plans/{ann.post("/plans", gala).text_at("id")}/reports"
+    clients = [ann.with_header("idempotency-key", "a"), ann.with_header("idempotency-key", "b")]
+    replies = simulate(() => {
+      sent = tasks.map_index(2, i => clients[i].post(path, third_order))
+      wait(1s)
+      sent
+    })
+
+    for i, reply in replies {
+      id = clients[i].post(path, third_order).text_at("id")
+      if reply.end is :status(202) { expect id == reply.text_at("id") }
+      expect scenarios.becomes_true(2m, () => ann.get("/reports/{id}").text_at("status") == "ready")
+      expect ann.get("/reports/{id}").int_at("row_count") == 1
+    }
+
+    expect ann.get(path).int_at("reports.size") == 2
+  })
+}
