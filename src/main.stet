@@ -20,7 +20,11 @@ import ./state { database }
 
 // A saved row can only be read for its owner, once they've signed in or in a change that's made for
 // them. That takes this claim and those in src/access.stet. It doesn't hide keys or counts.
-claim never uses private_rows.read_as except [access.viewer_for, access.writer_for]
+claim never uses private_rows.read_as except [
+  access.viewer_for,
+  access.writer_for,
+  state.State.rules,
+]
 
 fn add_routes(edit router: http.Router<Text>) {
   accounts.add_routes(edit router)

@@ -97,6 +97,43 @@ pub State is saved_state.Stored {
       ((owner, _), _, now) => is_own(tx, owner, now),
     ) and chunks.all_changes(before.chunks, ((owner, _, _, _), _, now) => is_own(tx, owner, now))
     tx.guard_rule("a coordinator changes only their own reports", own_reports)
+
+    // The rules above keep a change to its user's own rows.
+    reader = private_rows.read_as(tx.user_id)
+
+    reports_fixed = reports.all_changes(before.reports, (_, was, now) => {
+      earlier = was?.read(reader) else return true
+      later = now?.read(reader) else return true
+      earlier.outcome is none and later == Report { ..earlier, outcome: later.outcome }
+    })
+
+    tx.guard_rule("a report changes only by getting its outcome", reports_fixed)
+
+    rows_fixed = chunks.all_changes(before.chunks, ((owner, id, _, _), _, now) => {
+      report = reports.get((owner, id)) else return now is none
+      report.read(reader) is some(pending) and pending.outcome is none
+    })
+
+    tx.guard_rule("a finished report's rows stay as they are", rows_fixed)
+
+    has_revision = reports.all_changes(before.reports, ((owner, _), _, now) => {
+      report = now?.read(reader) else return true
+      plans.has((owner, report.plan_id)) and revisions.has((owner, report.plan_id, report.revision))
+    })
+
+    tx.guard_rule("a report's revision exists", has_revision)
+
+    keeps_plan = plans.all_changes(before.plans, (key, _, now) => {
+      now is not none or reports.count_by(it => it.plan, key) == 0
+    })
+
+    tx.guard_rule("a plan is kept while it has reports", keeps_plan)
+
+    tx.guard_rule(
+      "a coordinator has at most 100 reports",
+      reports.count_under(tx.user_id) <= 100,
+      message: "You have 100 reports. Delete one first.",
+    )
   }
 }
 

@@ -3,10 +3,13 @@
 import ./plan { Channel }
 
 // Returns whether the rules let `user_id` make this edit, starting from a State in which Ann has
-// the plan "p".
+// the plan "p", with the pending report "new" and the finished report "done".
 fn is_allowed(user_id: Str, make_edit: fn(edit State)) -> Bool {
   var before = State {}
   add_plan(edit before, "ann", "p")
+  put_report(edit before, "ann", "new", pending)
+  put_report(edit before, "ann", "done", finished)
+  put_chunk(edit before, "ann", "done", 0)
   var after = copy before, tx = saved_state.fake_tx(user_id, Moment.epoch())
   make_edit(edit after)
   saved_state.run_rules(before, after, edit tx)
@@ -21,6 +24,24 @@ fn plan_named(name: Str) -> Plan {
 fn add_plan(edit state: State, owner: Str, id: Str) {
   state.plans.put((owner, id), Private(owner, PlanHead { name: "Gala", revision: 1 }))
   state.revisions.put((owner, id, 1), Private(owner, plan_named("Gala")))
+}
+
+const pending = Report {
+  plan_id: "p",
+  revision: 1,
+  criteria: Criteria { max_order: 2, margin_hz: 0 },
+  requested_at: Moment.epoch(),
+  outcome: none,
+}
+
+const finished = Report { ..pending, outcome: :ready([0]) }
+
+fn put_report(edit state: State, owner: Str, id: Str, report: Report) {
+  state.reports.put((owner, id), Private(owner, report))
+}
+
+fn put_chunk(edit state: State, owner: Str, id: Str, position: Int) {
+  state.chunks.put((owner, id, 0, position), Private(owner, Chunk { rows: [] }))
 }
 
 test "a coordinator changes only their own plans" {
@@ -41,6 +62,47 @@ test "a revision stays as it is for as long as its plan exists" {
 test "a coordinator has at most 10,000 revisions" {
   expect is_allowed("ann", state => for i in 1..10_000 { add_plan(edit state, "ann", "{i}") })
   expect not is_allowed("ann", state => for i in 1..10_001 { add_plan(edit state, "ann", "{i}") })
+}
+
+test "a coordinator changes only their own reports" {
+  expect is_allowed("ann", state => state.reports.remove(("ann", "new")))
+  expect not is_allowed("bo", state => state.reports.remove(("ann", "new")))
+  expect not is_allowed("bo", state => put_chunk(edit state, "ann", "new", 0))
+}
+
+test "a report changes only by getting its outcome" {
+  expect is_allowed("ann", state => put_report(edit state, "ann", "new", finished))
+  expect not is_allowed("ann", state => put_report(edit state, "ann", "done", pending))
+  expect not is_allowed("ann", state => {
+    state.revisions.put(("ann", "p", 2), Private("ann", plan_named("Encore")))
+    put_report(edit state, "ann", "new", Report { ..pending, revision: 2 })
+  })
+}
+
+test "a finished report's rows stay as they are" {
+  expect is_allowed("ann", state => put_chunk(edit state, "ann", "new", 1))
+  expect not is_allowed("ann", state => put_chunk(edit state, "ann", each("done", "gone"), 1))
+  expect not is_allowed("ann", state => state.chunks.remove(("ann", "done", 0, 0)))
+}
+
+test "a report's plan and revision exist" {
+  expect is_allowed("ann", state => put_report(edit state, "ann", "r", pending))
+  expect not is_allowed("ann", state => {
+    put_report(edit state, "ann", "r", Report { ..pending, revision: 2 })
+  })
+
+  expect not is_allowed("ann", state => state.plans.remove(("ann", "p")))
+}
+
+test "a coordinator has at most 100 reports" {
+  expect is_allowed(
+    "ann",
+    state => for i in 2..100 { put_report(edit state, "ann", "{i}", pending) },
+  )
+  expect not is_allowed(
+    "ann",
+    state => for i in 2..101 { put_report(edit state, "ann", "{i}", pending) },
+  )
 }
 
 test "a removed member's data is deleted, and nobody else's is" {
