@@ -1,0 +1,60 @@
+// Reads a report a page at a time.
+//
+// Either ranking takes each run's rows from the front (see ranking.stet). So a count for each run
+// says exactly which rows a reader has had, whichever rankings they used on the way.
+import ./product { NearMiss }
+import ./ranking { Ranking }
+
+// How many of each run's rows have been read.
+pub data Cursor { positions: List<Size> }
+
+// The text names its report, so that it can't skip rows in another one.
+pub fn Cursor.to_text(self, report_id: Str) -> Text {
+  "{report_id}.{@positions.map(position => "{position}").join(".")}"
+}
+
+pub fn Cursor.start(run_sizes: [Size]) -> Cursor {
+  Cursor { positions: run_sizes.map(_ => Size(0)) }
+}
+
+// Returns none unless `text` is a place in this report. An empty text is its start.
+pub fn Cursor.parse(text: Str, report_id: Str, run_sizes: [Size]) -> Cursor? {
+  if text.is_empty() { return Cursor.start(run_sizes) }
+  parts = (try text.strip_prefix("{report_id}.")).split('.').list()
+  if parts.size != run_sizes.size { return none }
+
+  var positions = List<Size>()
+  for run, part in parts {
+    position = try part.to_int()
+    if not (0 <= position <= run_sizes[run]) { return none }
+    positions.push(position)
+  }
+
+  Cursor { positions }
+}
+
+// `next` is none after the report's last row.
+pub data Page { rows: List<NearMiss>, next: Cursor? }
+
+// Returns the first `limit` rows, by `ranking`, of those that haven't been read.
+// `read_run(run, from, to)` has to return that range of a run's rows.
+pub fn Cursor.page<E>(
+  self,
+  run_sizes: [Size],
+  ranking: Ranking,
+  limit: Size,
+  read_run: fn(Size, Size, Size) -> List<NearMiss> fails E,
+) -> Page fails E {
+  // A page can't need more than `limit` rows from any one run.
+  var windows = List<List<NearMiss>>()
+  for run, from in @positions {
+    windows.push(read_run(run, from, min(from + limit, run_sizes[run])))
+  }
+
+  merged = ranking.merge(windows, limit)
+  positions = List.filled_by(@positions.size, run => Size(@positions[run] + merged.taken[run]))
+  Page {
+    rows: take merged.rows,
+    next: if positions == run_sizes { none } else { Cursor { positions } },
+  }
+}
