@@ -5,7 +5,7 @@ import server/http
 import server/private_rows { Private, Reader }
 import server/saved_state { Tx }
 import ./plan { Plan }
-import ./state { PlanHead, Report, State }
+import ./state { Chunk, PlanHead, Report, State }
 
 // Who is asking. The field is private, so that handlers can't test a role or read a row themselves.
 pub check Viewer { reader: Reader }
@@ -49,4 +49,11 @@ pub fn revision(state: State, viewer: Viewer, plan_id: Str, number: Int) -> Plan
 
 pub fn report(state: State, viewer: Viewer, report_id: Str) -> Report {
   viewer.found(state.reports.get((viewer.owner(), report_id)))
+}
+
+// Call this only for a chunk that a finished report's sizes say is there.
+pub fn chunk(state: State, viewer: Viewer, report_id: Str, run: Int, position: Int) -> Chunk {
+  stored = state.chunks.get((viewer.owner(), report_id, run, position))
+    else panic("a finished report has all of its chunks")
+  error.found(viewer.read(stored))
 }

@@ -16,6 +16,7 @@ import ./accounts
 import ./computing
 import ./plans
 import ./reports
+import ./rows
 import ./state { database }
 
 // A saved row can only be read for its owner, once they've signed in or in a change that's made for
@@ -30,6 +31,7 @@ fn add_routes(edit router: http.Router<Text>) {
   accounts.add_routes(edit router)
   plans.add_routes(edit router)
   reports.add_routes(edit router)
+  rows.add_routes(edit router)
   computing.add_workers(edit router)
   router.health("/healthz", () => true)
 }

@@ -67,6 +67,7 @@ test "whatever fails, an accepted report is finished, and a retry doesn't ask fo
       if reply.end is :status(202) { expect id == reply.text_at("id") }
       expect scenarios.becomes_true(2m, () => ann.get("/reports/{id}").text_at("status") == "ready")
       expect ann.get("/reports/{id}").int_at("row_count") == 1
+      expect ann.get("/reports/{id}/rows").int_at("rows.0.frequency_hz") == 499_600_000
     }
 
     expect ann.get(path).int_at("reports.size") == 2

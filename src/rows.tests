@@ -1,0 +1,97 @@
+import server/scenarios { TestClient, kill, start }
+import ./main
+import ./product { Criteria }
+import ./samples { plan_of }
+import ./scenes { finished_report, gala, sign_up, upload }
+import ./search
+
+with scenarios
+
+test "a row shows its product, its width and how close it comes" {
+  scenarios.run(main.main, () => {
+    ann = sign_up("ann")
+    plan_id = ann.post("/plans", gala).text_at("id")
+    id = finished_report(ann, plan_id, `{"max_order":3,"margin_hz":50000}`).text_at("id")
+
+    // The names come from the report's own revision.
+    expect ann.put("/plans/{plan_id}", gala.replace(`"A"`, `"Z"`)).status() == 200
+    expect ann.get("/reports/{id}/rows").body
+      == `{"revision":1,"row_count":1,"rows":[`
+        + `{"receiver":"Desk","terms":[{"transmitter":"A","coefficient":2},`
+        + `{"transmitter":"B","coefficient":-1}],"order":3,"frequency_hz":499600000,`
+        + `"width_hz":600000,"offset_hz":-400000,"gap_hz":50000}],"next":null}`
+
+    empty = finished_report(ann, plan_id, `{"max_order":3,"margin_hz":49999}`).text_at("id")
+    expect ann.get("/reports/{empty}/rows").body
+      == `{"revision":2,"row_count":0,"rows":[],"next":null}`
+  })
+}
+
+// These are evenly spaced, so many rows tie, and a run has several chunks.
+const crowded =
+  plan_of(List.filled_by(7, i => (100 + 10 * i, 2)), [(20, 4), (110, 4), (135, 4), (250, 4)])
+
+const fifth_order = `{"max_order":5,"margin_hz":25}`
+
+fn get_page(client: TestClient, id: Str, query: Str) -> PageReply {
+  json.decode<PageReply>(client.get("/reports/{id}/rows?{query}").body)
+}
+
+test "every row comes once, across switches of ranking, new revisions and restarts" {
+  scenarios.run(main.main, () => {
+    ann = sign_up("ann")
+    plan_id = upload(ann, crowded)
+    id = finished_report(ann, plan_id, fifth_order).text_at("id")
+    var unread = search.near_misses(crowded, Criteria { max_order: 5, margin_hz: 25 }, 10_000)
+    expect unread.count(row => row.order == 5) > 2 * chunk_rows
+
+    var cursor = "", turn = 0
+    loop {
+      sort = Ranking.all[turn % 2]
+      page = get_page(ann, id, "sort={sort.name}&limit=333&cursor={cursor}")
+      unread.sort_with((a, b) => sort.precedes(a, b))
+      expect page.rows == unread.first_items(333).map(row => row_reply(crowded, row))
+      unread.remove_range(0, page.rows.size)
+      cursor = page.next else break
+      turn += 1
+
+      expect ann.put("/plans/{plan_id}", gala).status() == 200
+      kill()
+      start([])
+    }
+
+    expect unread.is_empty()
+  })
+}
+
+test "the order of an upload makes no difference, but a cursor is for one report" {
+  scenarios.run(main.main, () => {
+    ann = sign_up("ann")
+    reversed = Plan {
+      name: "Reversed",
+      transmitters: crowded.transmitters.reversed(),
+      receivers: crowded.receivers.reversed(),
+    }
+
+    first = finished_report(ann, upload(ann, crowded), fifth_order).text_at("id")
+    second = finished_report(ann, upload(ann, reversed), fifth_order).text_at("id")
+    expect get_page(ann, first, "limit=5000") == get_page(ann, second, "limit=5000")
+
+    cursor = ann.get("/reports/{first}/rows").text_at("next")
+    for query in ["cursor={cursor}", "cursor=nonsense", "limit=0", "limit=5001", "sort=name"] {
+      expect ann.get("/reports/{second}/rows?{query}").status() == 400
+    }
+  })
+}
+
+test "a pending report shows no rows" {
+  scenarios.run(main.main, () => {
+    ann = sign_up("ann")
+    plan_id = upload(ann, crowded)
+    scenarios.set_disk_fault(:slow(1s))
+    id = ann.post("/plans/{plan_id}/reports", fifth_order).text_at("id")
+    early = ann.get("/reports/{id}/rows")
+    expect early.status() == 409 and early.text_at("error") == "report_pending"
+    scenarios.set_disk_fault(:ok)
+  })
+}
