@@ -11,7 +11,9 @@ fn set_up_customer(name: Str) -> Customer {
   (owner, spare) = (sign_up(name), log_in(name))
   plan_id = owner.post("/plans", gala.replace("Gala", name).replace("Desk", name)).text_at("id")
   expect owner.get("/plans/{plan_id}/revisions/1").status() == 200
-  _ = finished_report(owner, plan_id, `{"max_order":3,"margin_hz":50000}`)
+  report = finished_report(owner, plan_id, `{"max_order":3,"margin_hz":500000}`)
+  rows = "/reports/{report.text_at("id")}/rows"
+  expect owner.get("{rows}?cursor={owner.get("{rows}?limit=1").text_at("next")}").status() == 200
   Customer { people: [owner], leavers: [(spare, spare.new_request("POST", "/logout", ""))] }
 }
 

@@ -1,17 +1,21 @@
 // The routes that read a finished report's rows.
+import csv
 import error
 import json { Json }
+import server/compression
 import server/http { Request, SignedIn }
+import server/sheets
 import server/verbs { Verbs }
 import ./access { Viewer }
 import ./paging { Cursor, Page }
 import ./plan { Plan }
-import ./product { NearMiss }
+import ./product { NearMiss, Term }
 import ./ranking { Ranking }
 import ./state { State, chunk_rows, database }
 
 pub fn add_routes(edit router: http.Router<Text>) {
   router.read("GET /reports/:id/rows", show_page)
+  router.stream("GET /reports/:id/rows.csv", download)
 }
 
 // A finished report, and the plan whose channels its rows refer to.
@@ -100,4 +104,70 @@ fn row_reply(plan: Plan, row: NearMiss) -> RowReply {
     offset_hz: row.offset_hz,
     gap_hz: row.gap_hz,
   }
+}
+
+data WantedDownload is http.Query { sort: Ranking = :closeness }
+
+const download_batch = 5_000
+
+const columns: List<Text> = [
+  "revision", "receiver", "product", "order", "frequency_hz", "width_hz", "offset_hz", "gap_hz",
+]
+
+// Each batch is a new read, so a slow client holds nothing open in the store. If the report is
+// deleted meanwhile, the response breaks off without its end marker.
+fn download(
+  caller: SignedIn<Text>,
+  edit out: http.Stream,
+  request: Request,
+  id: Str,
+  wanted: WantedDownload,
+) {
+  report = database.read(request, state => ready_report(state, access.viewer_for(caller), id))
+  head = http.bytes(200, sheets.content_type, [])
+    .as_attachment("near-misses-{id}-revision-{report.revision}.csv")
+
+  // The names are the caller's own text, so compressing them gives no secret away.
+  compression.send_gzipped(request, edit out, head, add => {
+    var sheet = csv.Writer.for_people(',', [:general, :words, :words])
+    sheet.write_row(columns)
+    add("\u{feff}")  // Excel needs this mark to read UTF-8.
+
+    var cursor = Cursor.start(report.run_sizes)
+    loop {
+      page = database.read(request, state => {
+        viewer = access.viewer_for(caller)
+        _ = access.report(state, viewer, id)  // This fails if it has been deleted.
+        report.page(state, viewer, cursor, wanted.sort, download_batch)
+      })
+
+      for row in page.rows { write_row(edit sheet, report, row) }
+      add(sheet.take_text())
+      cursor = page.next else break
+    }
+  })
+}
+
+fn write_row(edit sheet: csv.Writer, report: Ready, row: NearMiss) {
+  sheet.write_cell("{report.revision}")
+  sheet.write_cell(report.plan.receivers[row.receiver].name)
+  sheet.write_cell(formula(report.plan, row.terms))
+  for number in [row.order, row.frequency_hz, row.width_hz, row.offset_hz, row.gap_hz] {
+    sheet.write_cell("{number}")
+  }
+
+  sheet.end_row()
+}
+
+// Writes a product as in "2*A + C - B". What's added comes first, since a spreadsheet would take a
+// leading minus for a formula of its own.
+fn formula(plan: Plan, terms: [Term]) -> Text {
+  var text = ""
+  for term in terms.sorted_by(each => each.coefficient < 0) {
+    if term.coefficient < 0 { text.add(" - ") } else if not text.is_empty() { text.add(" + ") }
+    if term.coefficient.abs() > 1 { text.add("{term.coefficient.abs()}*") }
+    text.add(plan.transmitters[term.transmitter].name)
+  }
+
+  text
 }

@@ -1,3 +1,4 @@
+import gzip
 import server/scenarios { TestClient, kill, start }
 import ./main
 import ./product { Criteria }
@@ -92,6 +93,57 @@ test "a pending report shows no rows" {
     id = ann.post("/plans/{plan_id}/reports", fifth_order).text_at("id")
     early = ann.get("/reports/{id}/rows")
     expect early.status() == 409 and early.text_at("error") == "report_pending"
+    expect ann.get("/reports/{id}/rows.csv").status() == 409
     scenarios.set_disk_fault(:ok)
+  })
+}
+
+fn cells_of(sheet: Str) -> List<List<Text>> {
+  csv.rows(sheet.strip_prefix("\u{feff}") else panic("it has no byte-order mark"), ',')
+}
+
+test "a download is a sheet in which no name can run as a formula" {
+  scenarios.run(main.main, () => {
+    ann = sign_up("ann")
+    risky = gala.replace(`"A"`, `"Z, \"lead\""`).replace("Desk", "=1+1")
+    plan_id = ann.post("/plans", risky).text_at("id")
+    id = finished_report(ann, plan_id, `{"max_order":3,"margin_hz":50000}`).text_at("id")
+    sheet = ann.get("/reports/{id}/rows.csv")
+    expect sheet.header("content-type") == "text/csv; charset=utf-8"
+    expect sheet.header("content-disposition").contains("revision-1.csv")
+    row: List<Text> = [
+      "1",
+      "'=1+1",
+      `2*Z, "lead" - B`,
+      "3",
+      "499600000",
+      "600000",
+      "-400000",
+      "50000",
+    ]
+    expect cells_of(sheet.body) == [columns, row]
+
+    empty = finished_report(ann, plan_id, `{"max_order":2,"margin_hz":0}`).text_at("id")
+    expect cells_of(ann.get("/reports/{empty}/rows.csv").body) == [columns]
+  })
+}
+
+test "a download has the same rows as the pages, and both can be compressed" {
+  scenarios.run(main.main, () => {
+    ann = sign_up("ann")
+    id = finished_report(ann, upload(ann, crowded), fifth_order).text_at("id")
+    for sort in Ranking.all {
+      sheet = cells_of(ann.get("/reports/{id}/rows.csv?sort={sort.name}").body)
+      expect sheet[1..].map(cells => cells[3..].join(" "))
+        == get_page(ann, id, "sort={sort.name}&limit=5000").rows.map(row => {
+          "{row.order} {row.frequency_hz} {row.width_hz} {row.offset_hz} {row.gap_hz}"
+        })
+    }
+
+    for path in ["/reports/{id}/rows", "/reports/{id}/rows.csv"] {
+      packed = ann.with_header("accept-encoding", "gzip").get(path)
+      expect packed.header("content-encoding") == "gzip"
+      expect gzip.decompress(packed.bytes(), 1 << 20, :gzip) == ann.get(path).bytes()
+    }
   })
 }
