@@ -44,6 +44,7 @@ pub fn plan_head(state: State, viewer: Viewer, plan_id: Str) -> PlanHead {
 }
 
 pub fn revision(state: State, viewer: Viewer, plan_id: Str, number: Int) -> Plan {
+  _ = plan_head(state, viewer, plan_id)  // A deleted plan's revisions may not have been swept yet.
   viewer.found(state.revisions.get((viewer.owner(), plan_id, number)))
 }
 

@@ -19,6 +19,7 @@ import ./plans
 import ./reports
 import ./rows
 import ./state { database }
+import ./sweeping
 
 // A saved row can only be read for its owner, once they've signed in or in a change that's made for
 // them. That takes this claim and those in src/access.stet. It doesn't hide keys or counts.
@@ -34,6 +35,7 @@ fn add_routes(edit router: http.Router<Text>) {
   reports.add_routes(edit router)
   rows.add_routes(edit router)
   computing.add_workers(edit router)
+  sweeping.add_sweeper(edit router)
   router.health("/healthz", () => true)
 }
 

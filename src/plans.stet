@@ -14,6 +14,7 @@ pub fn add_routes(edit router: http.Router<Text>) {
     group.write("PUT /plans/:id", revise)
   })
 
+  router.write("DELETE /plans/:id", delete)
   router.read("GET /plans", list)
   router.read("GET /plans/:id", show_latest)
   router.read("GET /plans/:id/revisions/:revision", show_revision)
@@ -67,6 +68,19 @@ fn save_revision(
   state.revisions.insert((owner, id, revision), Private(owner, new))
   state.plans.put((owner, id), Private(owner, PlanHead { name: new.name, revision }))
   PlanSummary { id, name: new.name, revision }
+}
+
+fn delete(caller: SignedIn<Text>, request: Request, id: Str) -> Response {
+  database.write(request, caller, (state, tx) => {
+    viewer = access.writer_for(tx)
+    _ = access.plan_head(state, viewer, id)  // This fails unless the viewer has such a plan.
+    if state.reports.count_by(it => it.plan, (viewer.owner(), id)) > 0 {
+      fail error.conflict("Delete the plan's reports first.", code: "has_reports")
+    }
+
+    state.delete_plan((viewer.owner(), id), tx.now)
+    http.empty(204)
+  })
 }
 
 type PageSize = Int where 1 <= it <= 200

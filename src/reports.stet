@@ -1,4 +1,4 @@
-// The routes that ask for a report, and say how it's getting on.
+// The routes that ask for a report, say how it's getting on, and delete it.
 import error
 import json { Json }
 import server/http { Accepted, Reply, Request, Response, SignedIn }
@@ -14,6 +14,7 @@ pub fn add_routes(edit router: http.Router<Text>) {
   router.write("POST /plans/:id/reports", create)
   router.read("GET /plans/:id/reports", list)
   router.read("GET /reports/:id", show)
+  router.write("DELETE /reports/:id", delete)
 }
 
 // Without a revision, it's for the plan's latest.
@@ -78,6 +79,15 @@ fn show(caller: SignedIn<Text>, request: Request, id: Str) -> ReportReply {
   database.read(request, state => {
     viewer = access.viewer_for(caller)
     reply_for(state, viewer, id, access.report(state, viewer, id))
+  })
+}
+
+fn delete(caller: SignedIn<Text>, request: Request, id: Str) -> Response {
+  database.write(request, caller, (state, tx) => {
+    viewer = access.writer_for(tx)
+    _ = access.report(state, viewer, id)  // This fails unless the viewer has such a report.
+    state.delete_report((viewer.owner(), id), tx.now)
+    http.empty(204)
   })
 }
 

@@ -33,6 +33,12 @@ pub ReportIndexes is store.Indexes<(Text, Text), Private<Report>> {
 pub const chunk_rows = 500
 pub data Chunk { rows: List<NearMiss> }
 
+pub data DeletedIndexes { sweep: store.Due }
+
+pub DeletedIndexes is store.Indexes<(Text, Text), Moment> {
+  fn add_keys(edit self, _key: (Text, Text), due: Moment) { @sweep.add(due) }
+}
+
 pub type State {
   // By owner and plan id.
   pub plans: store.Table<(Text, Text), Private<PlanHead>> = store.Table(),
@@ -43,20 +49,30 @@ pub type State {
     store.Table(),
   // By owner, report id, run and position in the run.
   pub chunks: store.Table<(Text, Text, Int, Int), Private<Chunk>, store.OnDisk> = store.Table(),
+  // The keys of deleted plans and reports whose revisions or chunks are left for sweeping.stet.
+  pub deleted: store.Table<(Text, Text), Moment, store.InMemory, DeletedIndexes> = store.Table(),
 }
 
 pub State is store.Tables
 
 pub const database = saved_state.Database<State>.new()
 
+pub fn State.delete_plan(edit self, key: (Text, Text), now: Moment) {
+  @plans.remove(key)
+  @deleted.put(key, now)
+}
+
+pub fn State.delete_report(edit self, key: (Text, Text), now: Moment) {
+  @reports.remove(key)
+  @deleted.put(key, now)
+}
+
 // Deletes a removed member's data. The library calls it as that member.
 pub fn State.remove_member(edit self, edit tx: Tx, _member_id: Str) {
   // A new table won't compile until it's listed here.
-  State { plans: _, revisions: _, reports: _, chunks: _ } = self
-  _ = @plans.remove_range(:under(tx.user_id))
-  _ = @reports.remove_range(:under(tx.user_id))
-  _ = @chunks.remove_range(:under(tx.user_id))
-  _ = @revisions.remove_range(:under(tx.user_id))
+  State { plans: _, revisions: _, reports: _, chunks: _, deleted: _ } = self
+  for key in @reports.keys_in(:under(tx.user_id)) { @delete_report(key, tx.now) }
+  for key in @plans.keys_in(:under(tx.user_id)) { @delete_plan(key, tx.now) }
 }
 
 pub State is saved_state.Stored {
@@ -67,14 +83,17 @@ pub State is saved_state.Stored {
   // saved.
   fn rules(before: State, after: State, edit tx: Tx) {
     // A new table won't compile until it's listed here.
-    State { plans, revisions, reports, chunks } = after
+    State { plans, revisions, reports, chunks, deleted: _ } = after
 
     own_plans = plans.all_changes(before.plans, ((owner, _), _, now) => is_own(tx, owner, now))
     tx.guard_rule("a coordinator changes only their own plans", own_plans)
 
-    own_revisions =
-      revisions.all_changes(before.revisions, ((owner, _, _), _, now) => is_own(tx, owner, now))
-    tx.guard_rule("a coordinator changes only their own revisions", own_revisions)
+    // The sweeper acts for nobody. Other rules say when a revision or a chunk may be removed.
+    own_revisions = revisions.all_changes(before.revisions, ((owner, _, _), _, now) => {
+      now is none or is_own(tx, owner, now)
+    })
+
+    tx.guard_rule("a coordinator adds only their own revisions", own_revisions)
 
     revisions_fixed = revisions.all_changes(before.revisions, ((owner, id, _), was, now) => {
       was is none or (now is none and not plans.has((owner, id)))
@@ -95,10 +114,14 @@ pub State is saved_state.Stored {
     own_reports = reports.all_changes(
       before.reports,
       ((owner, _), _, now) => is_own(tx, owner, now),
-    ) and chunks.all_changes(before.chunks, ((owner, _, _, _), _, now) => is_own(tx, owner, now))
+    )
+      and chunks.all_changes(
+        before.chunks,
+        ((owner, _, _, _), _, now) => now is none or is_own(tx, owner, now),
+      )
     tx.guard_rule("a coordinator changes only their own reports", own_reports)
 
-    // The rules above keep a change to its user's own rows.
+    // The rules above keep a change to its user's own reports.
     reader = private_rows.read_as(tx.user_id)
 
     reports_fixed = reports.all_changes(before.reports, (_, was, now) => {

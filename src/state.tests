@@ -48,6 +48,7 @@ test "a coordinator changes only their own plans" {
   expect is_allowed("ann", state => add_plan(edit state, "ann", "q"))
   expect not is_allowed("bo", state => add_plan(edit state, "ann", "q"))
   expect not is_allowed("bo", state => state.plans.remove(("ann", "p")))
+  expect not is_allowed("bo", state => state.revisions.remove(("ann", "p", 1)))
   anns = Private("ann", plan_named("Gala"))
   expect not is_allowed("bo", state => state.revisions.put(("bo", "q", 1), anns))
 }
@@ -68,6 +69,7 @@ test "a coordinator changes only their own reports" {
   expect is_allowed("ann", state => state.reports.remove(("ann", "new")))
   expect not is_allowed("bo", state => state.reports.remove(("ann", "new")))
   expect not is_allowed("bo", state => put_chunk(edit state, "ann", "new", 0))
+  expect not is_allowed("bo", state => state.chunks.remove(("ann", "done", 0, 0)))
 }
 
 test "a report changes only by getting its outcome" {
@@ -107,8 +109,13 @@ test "a coordinator has at most 100 reports" {
 
 test "a removed member's data is deleted, and nobody else's is" {
   var state = State {}, tx = saved_state.fake_tx("ann", Moment.epoch())
-  for owner in ["ann", "bo"] { add_plan(edit state, owner, "p") }
+  for owner in ["ann", "bo"] {
+    add_plan(edit state, owner, "p")
+    put_report(edit state, owner, "r", pending)
+  }
+
   state.remove_member(edit tx, "ann")
   expect state.plans.all().keys() == [("bo", "p")]
-  expect state.revisions.all().keys() == [("bo", "p", 1)]
+  expect state.reports.all().keys() == [("bo", "r")]
+  expect state.deleted.all().keys() == [("ann", "p"), ("ann", "r")]
 }

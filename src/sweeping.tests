@@ -1,0 +1,94 @@
+import tasks
+import server/private_rows { Private }
+import server/scenarios { becomes_true, wait }
+import server/scenarios_disk { disk_store_rows }
+import ./main
+import ./scenes { finished_report, gala, sign_up }
+import ./state { Chunk }
+
+const third_order = `{"max_order":3,"margin_hz":50000}`
+
+test "a deleted report's chunks go in batches, and no other report's do" {
+  var state = State {}, tx = saved_state.fake_tx("", Moment.epoch())
+  for i in 0..2 * batch_size + 1 {
+    for id in ["r", "r2"] {
+      state.chunks.put(("ann", id, 0, i), Private("ann", Chunk { rows: [] }))
+    }
+  }
+
+  state.deleted.put(("ann", "r"), Moment.epoch())
+  for _ in 0..3 {
+    expect state.deleted.has(("ann", "r"))
+    sweep(edit state, edit tx, ("ann", "r"))
+  }
+
+  expect state.deleted.size() == 0 and state.chunks.count_under(("ann", "r")) == 0
+  expect state.chunks.count_under(("ann", "r2")) == 2 * batch_size + 1
+}
+
+fn is_swept_clean() -> Bool {
+  ["plans", "revisions", "reports", "chunks", "deleted"].all(
+    name => disk_store_rows(name).is_empty()
+  )
+}
+
+test "a plan can be deleted once its reports have been" with scenarios {
+  scenarios.run(main.main, () => {
+    ann = sign_up("ann")
+    plan_id = ann.post("/plans", gala).text_at("id")
+    for _ in 0..batch_size { expect ann.put("/plans/{plan_id}", gala).status() == 200 }
+    id = finished_report(ann, plan_id, third_order).text_at("id")
+    expect ann.delete("/plans/{plan_id}").text_at("error") == "has_reports"
+
+    expect ann.delete("/reports/{id}").status() == 204
+    expect ann.get("/reports/{id}/rows").status() == 404
+    expect ann.delete("/plans/{plan_id}").status() == 204
+    expect ann.get("/plans/{plan_id}/revisions/21").status() == 404
+    expect ann.post("/plans/{plan_id}/reports", `{"max_order":2,"margin_hz":0,"revision":21}`)
+        .status()
+      == 404
+    expect becomes_true(10s, () => is_swept_clean())
+  })
+}
+
+test "a report that's deleted while it's computed stays deleted" with scenarios {
+  scenarios.run(main.main, () => {
+    ann = sign_up("ann")
+    plan_id = ann.post("/plans", gala).text_at("id")
+    simulate(only: [], () => {
+      id = ann.post("/plans/{plan_id}/reports", third_order).text_at("id")
+      statuses = tasks.map_index(2, _ => ann.delete("/reports/{id}").status())
+      expect statuses.has(204) and statuses.has(404)
+      wait(1s)
+    })
+
+    expect ["reports", "chunks", "deleted"].all(name => disk_store_rows(name).is_empty())
+  })
+}
+
+test "when a plan is deleted as a report is asked for, only one of them succeeds" with scenarios {
+  scenarios.run(main.main, () => {
+    ann = sign_up("ann")
+    path = "/plans/{ann.post("/plans", gala).text_at("id")}"
+    statuses = simulate(only: [], () => tasks.map_index(2, i => {
+      if i == 0 {
+        ann.delete(path).status()
+      } else {
+        ann.post("{path}/reports", third_order).status()
+      }
+    }))
+
+    expect statuses == [204, 404] or statuses == [409, 202]
+  })
+}
+
+test "a coordinator who leaves takes their plans and reports along" with scenarios {
+  scenarios.run(main.main, () => {
+    ann = sign_up("ann")
+    plan_id = ann.post("/plans", gala).text_at("id")
+    _ = finished_report(ann, plan_id, third_order)
+    expect ann.post("/plans/{plan_id}/reports", third_order).status() == 202
+    expect ann.delete("/me").status() == 204
+    expect becomes_true(1m, () => is_swept_clean())
+  })
+}
