@@ -1,5 +1,8 @@
 // Computes reports in the background. A job is saved with each new report, so a crash can't lose
 // one. The same plan and criteria always give the same chunks, so a try can start from the top.
+//
+// A job computes a small report itself, and hands a large one to one of a few workers. That bounds
+// the cores and the memory in use, and a small report doesn't wait behind someone else's large one.
 import cores
 import error
 import json { Json }
@@ -9,9 +12,10 @@ import server/jobs
 import server/private_rows { Private }
 import server/rules
 import server/saved_state { Operator, Tx }
+import server/work_queue
 import ./access
 import ./plan { Plan }
-import ./product { Criteria, NearMiss }
+import ./product { Criteria, NearMiss, count_products }
 import ./ranking
 import ./search
 import ./state { Chunk, Outcome, State, chunk_rows, database }
@@ -19,9 +23,13 @@ import ./state { Chunk, Outcome, State, chunk_rows, database }
 pub const max_products = 1_000_000_000
 pub const max_rows = 1_000_000  // which still fits in a spreadsheet
 
+const large_workers = 3
+const max_jobs = 64
+const max_jobs_per_owner = large_workers - 1  // so that one coordinator can't take every worker
+const max_small_rows = 50_000
 const chunks_per_change = 20  // Other writers wait for each change.
 
-data ReportKey { owner: Text, id: Text }
+pub data ReportKey { owner: Text, id: Text }
 ReportKey is Json { is_saved = true }
 
 data PendingReports {}
@@ -34,10 +42,17 @@ PendingReports is jobs.Queue {
 // A report stays pending until it's finished or deleted, however long the disk is full.
 const job_options = jobs.Options {
   give_up: :not_ever,
-  max_concurrent: 2,
+  max_concurrent: max_jobs,
+  max_concurrent_per_owner: max_jobs_per_owner,
   try_timeout: 6h,
-  limits: tasks.Limits { cpu: :total(10m) },
 }
+
+pub data Work { key: ReportKey, plan: Plan, criteria: Criteria }
+
+pub locked port LargeReports = work_queue.Queue<Work, Outcome?>
+
+// Only running jobs add to the queue, so there's always room.
+pub fn new_queue() -> work_queue.Queue<Work, Outcome?> { work_queue.new(max_jobs, reserve: 0) }
 
 // Call this in the change that adds the report.
 pub fn schedule(edit tx: Tx, report_id: Str) {
@@ -55,14 +70,26 @@ pub fn add_workers(edit router: http.Router<Text>) {
       job_options,
     )
   })
-}
 
-data Work { key: ReportKey, plan: Plan, criteria: Criteria }
+  database.background(edit router, operator => {
+    tasks.each_index(
+      large_workers,
+      _ => work_queue.worker(LargeReports, work => compute(operator, work)),
+    )
+  })
+}
 
 // Returns none if the report has been deleted.
 fn run_job(operator: Operator, key: ReportKey) -> Outcome? {
   work = try database.change(rules.no_caller(), (state, tx) => load(state, edit tx, operator, key))
-  compute(operator, work)
+  if is_small(work.plan, work.criteria) { return compute(operator, work) }
+  work_queue.call(LargeReports, work)
+}
+
+// Whether the report would be small even if every product were near every receiver.
+fn is_small(plan: Plan, criteria: Criteria) -> Bool {
+  count_products(plan.transmitters.size, criteria.max_order) is some(products)
+    and products <= max_small_rows / plan.receivers.size
 }
 
 fn load(state: State, edit tx: Tx, operator: Operator, key: ReportKey) -> Work? {
