@@ -1,0 +1,98 @@
+#!/usr/bin/env python3
+"""Runs the largest plan, and a report with the most rows allowed, through the built server."""
+import csv, gzip, io, json, os, subprocess, time, urllib.request
+
+token = ""
+
+
+def start():
+    server = subprocess.Popen([os.environ["PROGRAM"]], stdout=subprocess.PIPE)
+    assert server.stdout.readline(), "the server didn't start"
+    return server
+
+
+def fetch(method, path, body=None):
+    headers = {"content-type": "application/json", "accept-encoding": "gzip"}
+    if token:
+        headers["authorization"] = f"Bearer {token}"
+    data = body and json.dumps(body).encode()
+    request = urllib.request.Request(os.environ["URL"] + path, data, headers, method=method)
+    with urllib.request.urlopen(request, timeout=120) as reply:
+        content = reply.read()
+        is_packed = reply.headers["content-encoding"] == "gzip"
+    assert is_packed or len(content) < 1024, f"{path} wasn't compressed"
+    return gzip.decompress(content) if is_packed else content
+
+
+def call(method, path, body=None):
+    return json.loads(fetch(method, path, body))
+
+
+def finished(report):
+    deadline = time.monotonic() + 300
+    while report["status"] == "pending":
+        assert time.monotonic() < deadline, "the report wasn't finished"
+        time.sleep(0.1)
+        report = call("GET", f"/reports/{report['id']}")
+    return report
+
+
+def channel(name, centre_hz, bandwidth_hz):
+    return {"name": name.ljust(100, "x"), "centre_hz": centre_hz, "bandwidth_hz": bandwidth_hz}
+
+
+# 1,000 transmitters have 1,000,000 products of order 2, and all are within 2 GHz of the first
+# receiver. The others are much further away.
+transmitters = [channel(f"T{i}", 470_000_000 + i * i * 7919 % 200_000_000, i) for i in range(1000)]
+receivers = [channel(f"R{i}", 600_000_000 + i * 2_900_000_000, 25_000) for i in range(1000)]
+plan = {"name": "Festival", "transmitters": transmitters, "receivers": receivers}
+by_name = {each["name"]: each for each in transmitters}
+row_count = 1_000_000
+
+
+def check_pages(report):
+    """Switches ranking at every page, and works out each row again."""
+    seen, cursor, turn = set(), "", 0
+    while cursor is not None:
+        query = f"sort={['closeness', 'order'][turn % 2]}&limit=5000&cursor={cursor}"
+        page = call("GET", f"/reports/{report['id']}/rows?{query}")
+        for row in page["rows"]:
+            terms = [(term["coefficient"], by_name[term["transmitter"]]) for term in row["terms"]]
+            assert row["frequency_hz"] == sum(k * each["centre_hz"] for k, each in terms)
+            assert row["width_hz"] == sum(abs(k) * each["bandwidth_hz"] for k, each in terms)
+            key = str([(k, each["bandwidth_hz"]) for k, each in terms])  # No two share a bandwidth.
+            assert key not in seen, "a row came twice"
+            seen.add(key)
+        cursor, turn = page["next"], turn + 1
+    assert len(seen) == row_count, "a row was skipped"
+
+
+def check_download(report):
+    content = io.BytesIO(fetch("GET", f"/reports/{report['id']}/rows.csv"))
+    sheet = csv.reader(io.TextIOWrapper(content, "utf-8-sig", newline=""))
+    gap_column = next(sheet).index("gap_hz")
+    gaps = [int(cells[gap_column]) for cells in sheet]
+    assert len(gaps) == row_count and gaps == sorted(gaps)
+
+
+server = start()
+try:
+    token = call("POST", "/join", {"name": "ann", "password": "a long password"})["token"]
+    reports = f"/plans/{call('POST', '/plans', plan)['id']}/reports"
+    full = call("POST", reports, {"max_order": 2, "margin_hz": 2_000_000_000})
+    too_large = call("POST", reports, {"max_order": 2, "margin_hz": 3_000_000_000})
+
+    # Both were accepted, so a crash mustn't lose them.
+    time.sleep(1)
+    server.kill()
+    server.wait()
+    server = start()
+
+    assert finished(too_large)["status"] == "failed"
+    assert finished(full)["row_count"] == row_count
+    check_pages(full)
+    check_download(full)
+    fetch("DELETE", f"/reports/{full['id']}")
+finally:
+    server.kill()
+    server.wait()
