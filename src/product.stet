@@ -1,4 +1,5 @@
 // Mixing products, and how close they come to a receiver.
+import ./definition { is_gap }
 import ./plan { Channel, Hertz }
 
 pub const lowest_order = 2
@@ -27,6 +28,8 @@ pub data NearMiss {
 // band's edge can fall on half a hertz. That's rounded up, so comparing the gap with a margin in
 // whole hertz is still exact.
 pub fn gap_hz(frequency_hz: Int, width_hz: Int, receiver: Channel) -> Int {
+  claim is_gap(frequency_hz, width_hz, receiver, result)
+
   reach = (width_hz + receiver.bandwidth_hz).floor_div(2)
   max((frequency_hz - receiver.centre_hz).abs() - reach, 0)
 }

@@ -1,0 +1,54 @@
+// What a report has to list, in SPEC.md's terms. Only claims use this. It shares no code with the
+// search, so that one slip can't change both.
+import ./plan { Channel, Plan }
+import ./product { Criteria, NearMiss, Term }
+
+// A product names some of the plan's transmitters, each once and in order, with a k that isn't 0.
+pub spec fn is_product(plan: Plan, terms: [Term]) -> Bool {
+  (every term in terms {
+    term.transmitter < plan.transmitters.size and term.coefficient != 0
+  }) and (every i in 1..terms.size { terms[i - 1].transmitter < terms[i].transmitter })
+}
+
+pub spec fn order_of(terms: [Term]) -> Int { terms.sum(term => term.coefficient.abs()) }
+
+pub spec fn frequency_of(plan: Plan, terms: [Term]) -> Int {
+  terms.sum(term => term.coefficient * (plan.transmitters.get(term.transmitter)?.centre_hz else 0))
+}
+
+pub spec fn width_of(plan: Plan, terms: [Term]) -> Int {
+  terms.sum(
+    term => term.coefficient.abs() * (plan.transmitters.get(term.transmitter)?.bandwidth_hz else 0)
+  )
+}
+
+// Whether neither band begins more than `margin` after the other ends. Both sides are doubled, as
+// an edge is half a width from its centre.
+pub spec fn is_within(frequency: Int, width: Int, receiver: Channel, margin: Int) -> Bool {
+  (2 * frequency - width) - (2 * receiver.centre_hz + receiver.bandwidth_hz) <= 2 * margin
+    and (2 * receiver.centre_hz - receiver.bandwidth_hz) - (2 * frequency + width) <= 2 * margin
+}
+
+// Whether `gap` is the smallest margin that the product is within.
+pub spec fn is_gap(frequency: Int, width: Int, receiver: Channel, gap: Int) -> Bool {
+  gap >= 0
+    and is_within(frequency, width, receiver, gap)
+    and (gap == 0 or not is_within(frequency, width, receiver, gap - 1))
+}
+
+// Whether `row` belongs in the report, with every one of its numbers right.
+pub spec fn is_near_miss(plan: Plan, criteria: Criteria, row: NearMiss) -> Bool {
+  is_product(plan, row.terms)
+    and row.order == order_of(row.terms)
+    and row.frequency_hz == frequency_of(plan, row.terms)
+    and row.width_hz == width_of(plan, row.terms)
+    and 2 <= row.order <= criteria.max_order
+    and (row.frequency_hz > 0
+      or (row.frequency_hz == 0 and row.terms.size > 0 and row.terms[0].coefficient > 0))
+    and plan.receivers.get(row.receiver) is some(receiver)
+    and is_within(row.frequency_hz, row.width_hz, receiver, criteria.margin_hz)
+    and is_gap(row.frequency_hz, row.width_hz, receiver, row.gap_hz)
+    and row.offset_hz == row.frequency_hz - receiver.centre_hz
+}
+
+pub spec fn times_listed(rows: [NearMiss], row: NearMiss) -> Int { rows.count(each => each == row) }
