@@ -3,7 +3,7 @@
 // Either ranking takes each run's rows from the front (see ranking.stet). So a count for each run
 // says exactly which rows a reader has had, whichever rankings they used on the way.
 import ./product { NearMiss }
-import ./ranking { Ranking }
+import ./ranking { Ranking, is_split_by_order, rows_of_run }
 
 // How many of each run's rows have been read.
 pub data Cursor { positions: List<Size> }
@@ -49,6 +49,40 @@ pub fn Cursor.page<E>(
   var windows = List<List<NearMiss>>()
   for run, from in @positions {
     windows.push(read_run(run, from, min(from + limit, run_sizes[run])))
+  }
+
+  @advance(run_sizes, windows, ranking, limit)
+}
+
+// Where a reader is in one run after this page.
+spec fn Page.position(self, run_sizes: [Size], run: Int) -> Int {
+  if @next is some(next) { next.positions.get(run) else 0 } else { run_sizes.get(run) else 0 }
+}
+
+// Makes a page from `windows`, which has each run's next unread rows.
+fn Cursor.advance(
+  self,
+  run_sizes: [Size],
+  windows: [List<NearMiss>],
+  ranking: Ranking,
+  limit: Size,
+) -> Page {
+  require windows.size == @positions.size
+
+  // The page has exactly the rows that the cursor moves past, so none is skipped or repeated.
+  claim if is_split_by_order(windows) {
+    every run in 0..windows.size {
+      moved = result.position(run_sizes, run) - @positions[run]
+      0 <= moved <= windows[run].size and rows_of_run(result.rows, run) == windows[run][..moved]
+    }
+  }
+
+  // A page is only short if it has all that was left in the windows.
+  claim result.rows.size <= limit
+  claim if result.rows.size < limit {
+    every run in 0..windows.size {
+      result.position(run_sizes, run) == @positions[run] + windows[run].size
+    }
   }
 
   merged = ranking.merge(windows, limit)

@@ -2,6 +2,7 @@
 //
 // A report is kept as one *run* of rows for each product order. The two rankings agree about rows
 // of the same order, so a run is sorted once, and either ranking is a merge of the runs.
+import ./definition { times_listed }
 import ./product { NearMiss, Order, Term, lowest_order }
 
 // Which of a row's gap and order is compared first.
@@ -10,6 +11,19 @@ pub type Ranking = closeness | order
 // The key ends with the receiver and the terms, which identify a row, so no two rows tie.
 pub fn Ranking.precedes(self, a: NearMiss, b: NearMiss) -> Bool {
   (@major_key(a), minor_key(a)) < (@major_key(b), minor_key(b))
+}
+
+pub proof fn Ranking.is_total_order(self, a: NearMiss, b: NearMiss, c: NearMiss) {
+  require every row in [a, b, c] { row.offset_hz > Int.min_value() }  // so that `abs` fits
+  claim not @precedes(a, a)
+  claim if a.terms != b.terms or a.receiver != b.receiver { @precedes(a, b) != @precedes(b, a) }
+  claim if @precedes(a, b) and @precedes(b, c) { @precedes(a, c) }
+}
+
+pub proof fn rankings_agree_within_a_run(a: NearMiss, b: NearMiss) {
+  claim if a.order == b.order {
+    Ranking.closeness.precedes(a, b) == Ranking.order.precedes(a, b)
+  }
 }
 
 fn Ranking.major_key(self, row: NearMiss) -> (Int, Int) {
@@ -23,10 +37,41 @@ fn minor_key(row: NearMiss) -> (Int, Int, [Term]) {
   (row.offset_hz.abs(), row.receiver, row.terms[..])
 }
 
+// Whether each run has only rows of its own order.
+pub spec fn is_split_by_order(runs: [List<NearMiss>]) -> Bool {
+  every i in 0..runs.size {
+    every row in runs[i] { row.order == i + lowest_order }
+  }
+}
+
+// The rows that belong to one run, in the order that they come.
+pub spec fn rows_of_run(rows: [NearMiss], run: Int) -> [NearMiss] {
+  rows.filter(row => row.order == run + lowest_order)
+}
+
 // Returns the sorted run for each order from 2 to `max_order`.
 pub fn into_runs(take rows: List<NearMiss>, max_order: Order) -> List<List<NearMiss>> {
+  claim result.size == max_order - 1
+  claim every run in 0..result.size {
+    every row: NearMiss {
+      times_listed(result[run], row)
+        == if row.order == run + 2 { times_listed(old rows, row) } else { 0 }
+    }
+  }
+
   var runs = List.filled(max_order - lowest_order + 1, List<NearMiss>())
-  for row in take rows { runs[row.order - lowest_order].push(row) }
+  for done, next in take rows {
+    invariant runs.size == max_order - 1
+    invariant every run in 0..runs.size {
+      every row: NearMiss {
+        times_listed(runs[run], row)
+          == if row.order == run + 2 { times_listed((old rows)[..done], row) } else { 0 }
+      }
+    }
+
+    runs[next.order - lowest_order].push(next)
+  }
+
   for edit run in runs { run.sort_with((a, b) => Ranking.closeness.precedes(a, b)) }
   runs
 }
@@ -36,8 +81,23 @@ pub data Merged { rows: List<NearMiss>, taken: List<Size> }
 
 // Returns the first `limit` rows of the sorted `runs`, in the ranking's order.
 pub fn Ranking.merge(self, runs: [List<NearMiss>], limit: Size) -> Merged {
+  claim result.taken.size == runs.size
+    and every i in 0..runs.size { result.taken[i] <= runs[i].size }
+  claim result.rows.size == result.taken.sum()
+  claim result.rows.size == limit
+    or (result.rows.size < limit and every i in 0..runs.size { result.taken[i] == runs[i].size })
+  claim if is_split_by_order(runs) {
+    every i in 0..runs.size { rows_of_run(result.rows, i) == runs[i][..result.taken[i]] }
+  }
+
   var rows = List<NearMiss>(), taken = List.filled(runs.size, Size(0))
   while rows.size < limit {
+    invariant taken.size == runs.size and every i in 0..runs.size { taken[i] <= runs[i].size }
+    invariant rows.size == taken.sum() and rows.size <= limit
+    invariant if is_split_by_order(runs) {
+      every i in 0..runs.size { rows_of_run(rows, i) == runs[i][..taken[i]] }
+    }
+
     best = @best_run(runs, taken) else break
     rows.push(runs[best][taken[best]])
     taken[best] += 1
@@ -48,6 +108,13 @@ pub fn Ranking.merge(self, runs: [List<NearMiss>], limit: Size) -> Merged {
 
 // Returns the run whose next row comes first, or none if every run is used up.
 fn Ranking.best_run(self, runs: [List<NearMiss>], taken: [Size]) -> Size? {
+  proved require taken.size == runs.size
+  claim if result is some(i) {
+    i < runs.size and taken[i] < runs[i].size
+  } else {
+    every i in 0..runs.size { taken[i] >= runs[i].size }
+  }
+
   var best: Size? = none
   for i, run in runs {
     if taken[i] >= run.size { continue }
