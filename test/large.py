@@ -28,6 +28,11 @@ def call(method, path, body=None):
     return json.loads(fetch(method, path, body))
 
 
+def sign_up(name):
+    global token
+    token = call("POST", "/join", {"name": name, "password": "a long password"})["token"]
+
+
 def finished(report):
     deadline = time.monotonic() + 300
     while report["status"] == "pending":
@@ -75,24 +80,29 @@ def check_download(report):
     assert len(gaps) == row_count and gaps == sorted(gaps)
 
 
-server = start()
-try:
-    token = call("POST", "/join", {"name": "ann", "password": "a long password"})["token"]
-    reports = f"/plans/{call('POST', '/plans', plan)['id']}/reports"
-    full = call("POST", reports, {"max_order": 2, "margin_hz": 2_000_000_000})
-    too_large = call("POST", reports, {"max_order": 2, "margin_hz": 3_000_000_000})
-
-    # Both were accepted, so a crash mustn't lose them.
-    time.sleep(1)
-    server.kill()
-    server.wait()
+def main():
     server = start()
+    try:
+        sign_up("ann")
+        reports = f"/plans/{call('POST', '/plans', plan)['id']}/reports"
+        full = call("POST", reports, {"max_order": 2, "margin_hz": 2_000_000_000})
+        too_large = call("POST", reports, {"max_order": 2, "margin_hz": 3_000_000_000})
 
-    assert finished(too_large)["status"] == "failed"
-    assert finished(full)["row_count"] == row_count
-    check_pages(full)
-    check_download(full)
-    fetch("DELETE", f"/reports/{full['id']}")
-finally:
-    server.kill()
-    server.wait()
+        # Both were accepted, so a crash mustn't lose them.
+        time.sleep(1)
+        server.kill()
+        server.wait()
+        server = start()
+
+        assert finished(too_large)["status"] == "failed"
+        assert finished(full)["row_count"] == row_count
+        check_pages(full)
+        check_download(full)
+        fetch("DELETE", f"/reports/{full['id']}")
+    finally:
+        server.kill()
+        server.wait()
+
+
+if __name__ == "__main__":
+    main()
