@@ -17,3 +17,10 @@
 ## Other rules
 - A product and its negative are one product. It's shown with the signs that make its frequency positive, or at 0 Hz with its first coefficient positive.
 - A product exactly at the margin is listed.
+- Rows that tie on gap and order go by the size of their offset, then by their receiver's name, and then by their terms.
+- A plan's channels are kept in order of name. No two transmitters may share a name, and nor may two receivers. A name has 1 to 100 bytes of printable text. A bandwidth may be 0.
+- Every `PUT` adds a revision, even if nothing has changed.
+- A report's rows get 409 while it's pending or if it failed. A cursor never expires, and gets 400 from any other report.
+- If a report is deleted during its download, the download breaks off.
+- In a CSV, a product is written as `2*A + C - B`, and a name that a spreadsheet would run or change has a `'` before it.
+- Anyone may sign up. A coordinator may keep 100 reports and 10,000 revisions, and has two reports computed at a time. Deleting an account deletes its plans and reports.
