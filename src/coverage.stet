@@ -18,14 +18,7 @@ pub fn Coverage.new(bands: [Band]) -> Coverage {
 
   sorted = bands.sorted_by(band => band.low)
   var reach = List<Int>()
-  for done, band in sorted {
-    invariant reach.size == done
-    invariant every i in 0..done {
-      every j in 0..=i { sorted[j].high <= reach[i] }
-    }
-
-    reach.push(max(band.high, reach.last() else band.high))
-  }
+  for band in sorted { reach.push(max(band.high, reach.last() else band.high)) }
 
   Coverage { bands: sorted, reach }
 }

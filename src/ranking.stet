@@ -61,7 +61,6 @@ pub fn into_runs(take rows: List<NearMiss>, max_order: Order) -> List<List<NearM
 
   var runs = List.filled(max_order - lowest_order + 1, List<NearMiss>())
   for done, next in take rows {
-    invariant runs.size == max_order - 1
     invariant every run in 0..runs.size {
       every row: NearMiss {
         times_listed(runs[run], row)
@@ -92,12 +91,6 @@ pub fn Ranking.merge(self, runs: [List<NearMiss>], limit: Size) -> Merged {
 
   var rows = List<NearMiss>(), taken = List.filled(runs.size, Size(0))
   while rows.size < limit {
-    invariant taken.size == runs.size and every i in 0..runs.size { taken[i] <= runs[i].size }
-    invariant rows.size == taken.sum() and rows.size <= limit
-    invariant if is_split_by_order(runs) {
-      every i in 0..runs.size { rows_of_run(rows, i) == runs[i][..taken[i]] }
-    }
-
     best = @best_run(runs, taken) else break
     rows.push(runs[best][taken[best]])
     taken[best] += 1

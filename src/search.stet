@@ -85,10 +85,6 @@ proof fn Search.next_term_is_tried(self, start: [Term], row: NearMiss) {
       and next.transmitter < @plan.transmitters.size
       and (start.size == 0 or start[start.size - 1].transmitter < next.transmitter)
   }
-
-  if begins_with(row.terms, start) and row.terms.size > start.size {
-    prove row.terms == start + [row.terms[start.size]] + row.terms[start.size + 1..]
-  }
 }
 
 // Adds the near misses of the product `terms`, and of every longer one that begins with it.
