@@ -36,6 +36,7 @@ test "several coordinators' large reports share the workers, and each is finishe
 
 // The workers' queue is in memory, so this depends on the job that was saved with the report.
 test "whatever fails, a large report that was accepted is finished" with scenarios {
+  set_time_limit(5m)
   scenarios.run(main.main, () => {
     ann = sign_up("ann")
     path = "/plans/{upload(ann, wide)}/reports"

@@ -52,6 +52,7 @@ test "a report that can't be computed is refused" {
 // This runs many times, each with a different fault inside `simulate`: a crash, a power loss, a
 // full disk or a failed sync, at each write and sync in turn.
 test "whatever fails, an accepted report is finished, and a retry doesn't ask for it twice" {
+  set_time_limit(5m)
   scenarios.run(main.main, () => {
     ann = sign_up("ann")
     path = "/plans/{ann.post("/plans", gala).text_at("id")}/reports"

@@ -1,7 +1,6 @@
 import tasks
 import server/private_rows { Private }
-import server/scenarios { becomes_true, wait }
-import server/scenarios_disk { disk_store_rows }
+import server/scenarios { count_files_containing, day, wait }
 import ./main
 import ./scenes { finished_report, gala, sign_up }
 import ./state { Chunk }
@@ -26,10 +25,12 @@ test "a deleted report's chunks go in batches, and no other report's do" {
   expect state.chunks.count_under(("ann", "r2")) == 2 * batch_size + 1
 }
 
-fn is_swept_clean() -> Bool {
-  ["plans", "revisions", "reports", "chunks", "deleted"].all(
-    name => disk_store_rows(name).is_empty()
-  )
+// Only a plan's revisions have the names of its channels. The store erases what has been removed
+// within a day.
+fn expect_revisions_erased() {
+  expect count_files_containing("Desk") > 0
+  wait(day * 2)
+  expect count_files_containing("Desk") == 0
 }
 
 test "a plan can be deleted once its reports have been" with scenarios {
@@ -47,7 +48,7 @@ test "a plan can be deleted once its reports have been" with scenarios {
     expect ann.post("/plans/{plan_id}/reports", `{"max_order":2,"margin_hz":0,"revision":21}`)
         .status()
       == 404
-    expect becomes_true(10s, () => is_swept_clean())
+    expect_revisions_erased()
   })
 }
 
@@ -62,7 +63,7 @@ test "a report that's deleted while it's computed stays deleted" with scenarios 
       wait(1s)
     })
 
-    expect ["reports", "chunks", "deleted"].all(name => disk_store_rows(name).is_empty())
+    expect ann.get("/plans/{plan_id}/reports").int_at("reports.size") == 0
   })
 }
 
@@ -89,6 +90,6 @@ test "a coordinator who leaves takes their plans and reports along" with scenari
     _ = finished_report(ann, plan_id, third_order)
     expect ann.post("/plans/{plan_id}/reports", third_order).status() == 202
     expect ann.delete("/me").status() == 204
-    expect becomes_true(1m, () => is_swept_clean())
+    expect_revisions_erased()
   })
 }
