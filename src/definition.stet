@@ -2,6 +2,7 @@
 // search, so that one slip can't change both.
 import ./plan { Channel, Plan }
 import ./product { Criteria, NearMiss, Term }
+import ./ranking { Ranking }
 
 // A product names some of the plan's transmitters, each once and in order, with a k that isn't 0.
 pub spec fn is_product(plan: Plan, terms: [Term]) -> Bool {
@@ -52,3 +53,22 @@ pub spec fn is_near_miss(plan: Plan, criteria: Criteria, row: NearMiss) -> Bool 
 }
 
 pub spec fn times_listed(rows: [NearMiss], row: NearMiss) -> Int { rows.count(each => each == row) }
+
+// Whether `a` comes before `b` in a report that's read in this ranking.
+pub spec fn ranks_before(ranking: Ranking, a: NearMiss, b: NearMiss) -> Bool {
+  if a.gap_hz != b.gap_hz and (ranking is :closeness or a.order == b.order) {
+    return a.gap_hz < b.gap_hz
+  }
+
+  if a.order != b.order { return a.order < b.order }
+  if a.offset_hz.abs() != b.offset_hz.abs() { return a.offset_hz.abs() < b.offset_hz.abs() }
+  if a.receiver != b.receiver { return a.receiver < b.receiver }
+  a.terms < b.terms
+}
+
+// Whether no row should have come before one that's above it.
+pub spec fn is_ranked(ranking: Ranking, rows: [NearMiss]) -> Bool {
+  every later in 0..rows.size {
+    every earlier in 0..later { not ranks_before(ranking, rows[later], rows[earlier]) }
+  }
+}

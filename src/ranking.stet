@@ -2,7 +2,7 @@
 //
 // A report is kept as one *run* of rows for each product order. The two rankings agree about rows
 // of the same order, so a run is sorted once, and either ranking is a merge of the runs.
-import ./definition { times_listed }
+import ./definition { is_ranked, ranks_before, times_listed }
 import ./product { NearMiss, Order, Term, lowest_order }
 
 // Which of a row's gap and order is compared first.
@@ -10,11 +10,12 @@ pub type Ranking = closeness | order
 
 // The key ends with the receiver and the terms, which identify a row, so no two rows tie.
 pub fn Ranking.precedes(self, a: NearMiss, b: NearMiss) -> Bool {
+  claim result == ranks_before(self, a, b)
+
   (@major_key(a), minor_key(a)) < (@major_key(b), minor_key(b))
 }
 
 pub proof fn Ranking.is_total_order(self, a: NearMiss, b: NearMiss, c: NearMiss) {
-  require every row in [a, b, c] { row.offset_hz > Int.min_value() }  // so that `abs` fits
   claim not @precedes(a, a)
   claim if a.terms != b.terms or a.receiver != b.receiver { @precedes(a, b) != @precedes(b, a) }
   claim if @precedes(a, b) and @precedes(b, c) { @precedes(a, c) }
@@ -33,14 +34,34 @@ fn Ranking.major_key(self, row: NearMiss) -> (Int, Int) {
   }
 }
 
-fn minor_key(row: NearMiss) -> (Int, Int, [Term]) {
-  (row.offset_hz.abs(), row.receiver, row.terms[..])
+// The size of any offset fits in an i128, so any two rows can be compared, as the sort's proof
+// needs.
+fn minor_key(row: NearMiss) -> (i128, Int, [Term]) {
+  (i128(row.offset_hz).abs(), row.receiver, row.terms[..])
 }
 
 // Whether each run has only rows of its own order.
 pub spec fn is_split_by_order(runs: [List<NearMiss>]) -> Bool {
   every i in 0..runs.size {
     every row in runs[i] { row.order == i + lowest_order }
+  }
+}
+
+pub spec fn are_ranked(ranking: Ranking, runs: [List<NearMiss>]) -> Bool {
+  every run in runs { is_ranked(ranking, run) }
+}
+
+// Whether none of the rows that come after `taken` should have come before one of `rows`.
+pub spec fn are_ahead_of_rest(
+  ranking: Ranking,
+  rows: [NearMiss],
+  runs: [List<NearMiss>],
+  taken: [Size],
+) -> Bool {
+  taken.size == runs.size and every row in rows {
+    every i in 0..runs.size {
+      every at in taken[i]..runs[i].size { not ranks_before(ranking, runs[i][at], row) }
+    }
   }
 }
 
@@ -59,6 +80,9 @@ pub fn into_runs(take rows: List<NearMiss>, max_order: Order) -> List<List<NearM
     }
   }
 
+  claim is_split_by_order(result)
+  claim every ranking: Ranking { are_ranked(ranking, result) }
+
   var runs = List.filled(max_order - lowest_order + 1, List<NearMiss>())
   for done, next in take rows {
     invariant every run in 0..runs.size {
@@ -68,11 +92,26 @@ pub fn into_runs(take rows: List<NearMiss>, max_order: Order) -> List<List<NearM
       }
     }
 
+    invariant is_split_by_order(runs)
+
     runs[next.order - lowest_order].push(next)
   }
 
-  for edit run in runs { run.sort_with((a, b) => Ranking.closeness.precedes(a, b)) }
+  for done, edit run in runs {
+    invariant is_split_by_order(runs)
+    invariant every i in 0..done { is_ranked(:closeness, runs[i]) }
+
+    sort_run(edit run)
+  }
+
   runs
+}
+
+fn sort_run(edit run: List<NearMiss>) {
+  claim is_permutation(run, old run)
+  claim is_ranked(:closeness, run)
+
+  run.sort_with((a, b) => Ranking.closeness.precedes(a, b))
 }
 
 // `taken` says how many of the rows came from each run.
@@ -87,6 +126,10 @@ pub fn Ranking.merge(self, runs: [List<NearMiss>], limit: Size) -> Merged {
     or (result.rows.size < limit and every i in 0..runs.size { result.taken[i] == runs[i].size })
   claim if is_split_by_order(runs) {
     every i in 0..runs.size { rows_of_run(result.rows, i) == runs[i][..result.taken[i]] }
+  }
+
+  claim if are_ranked(self, runs) {
+    is_ranked(self, result.rows) and are_ahead_of_rest(self, result.rows, runs, result.taken)
   }
 
   var rows = List<NearMiss>(), taken = List.filled(runs.size, Size(0))
@@ -106,6 +149,14 @@ fn Ranking.best_run(self, runs: [List<NearMiss>], taken: [Size]) -> Size? {
     i < runs.size and taken[i] < runs[i].size
   } else {
     every i in 0..runs.size { taken[i] >= runs[i].size }
+  }
+
+  claim if result is some(best) {
+    every i in 0..runs.size {
+      if taken[i] < runs[i].size {
+        not ranks_before(self, runs[i][taken[i]], runs[best][taken[best]])
+      }
+    }
   }
 
   var best: Size? = none
