@@ -54,6 +54,19 @@ pub spec fn is_near_miss(plan: Plan, criteria: Criteria, row: NearMiss) -> Bool 
 
 pub spec fn times_listed(rows: [NearMiss], row: NearMiss) -> Int { rows.count(each => each == row) }
 
+// Whether `rows` has only near misses, and none of them twice.
+pub spec fn are_different_near_misses(plan: Plan, criteria: Criteria, rows: [NearMiss]) -> Bool {
+  every row: NearMiss {
+    times_listed(rows, row) <= if is_near_miss(plan, criteria, row) { 1 } else { 0 }
+  }
+}
+
+pub spec fn has_more_near_misses_than(plan: Plan, criteria: Criteria, count: Int) -> Bool {
+  any rows: List<NearMiss> {
+    rows.size > count and are_different_near_misses(plan, criteria, rows)
+  }
+}
+
 // Whether `a` comes before `b` in a report that's read in this ranking.
 pub spec fn ranks_before(ranking: Ranking, a: NearMiss, b: NearMiss) -> Bool {
   if a.gap_hz != b.gap_hz and (ranking is :closeness or a.order == b.order) {

@@ -1,7 +1,8 @@
 // Finds a plan's near misses, by trying every product up to the chosen order.
 import ./coverage { Band, Coverage }
 import ./definition {
-  frequency_of, is_near_miss, is_product, is_within, order_of, times_listed, width_of,
+  are_different_near_misses, frequency_of, has_more_near_misses_than, is_near_miss, is_product,
+  is_within, order_of, times_listed, width_of,
 }
 import ./plan { Channel, Hertz, Plan }
 import ./product { Criteria, NearMiss, Term, gap_hz, lowest_order }
@@ -22,6 +23,13 @@ pub fn near_misses(plan: Plan, criteria: Criteria, max_rows: Size) -> List<NearM
     every row in result {
       order_of(row.terms) <= criteria.max_order and row.gap_hz <= criteria.margin_hz
     }
+  }
+
+  // It fails just when the plan really has too many.
+  claim if succeeds {
+    result.size <= max_rows
+  } else {
+    has_more_near_misses_than(plan, criteria, max_rows)
   }
 
   zones = Coverage(plan.receivers.map(receiver => zone_of(receiver, criteria.margin_hz)))
@@ -100,6 +108,19 @@ fn Search.visit(self, edit terms: List<Term>, totals: Totals, edit found: List<N
     }
   }
 
+  claim if succeeds {
+    found.size <= max((old found).size, @max_rows)
+  } else {
+    found.size > @max_rows
+  }
+
+  claim if fails {
+    every row: NearMiss {
+      times_listed(found, row)
+        <= times_listed(old found, row) + @due(row, begins_with(row.terms, old terms))
+    }
+  }
+
   if totals.order >= lowest_order and is_upright(terms, totals.frequency_hz) {
     @check_receivers(terms, totals, edit found)
   }
@@ -167,6 +188,18 @@ fn Search.check_receivers(self, terms: [Term], totals: Totals, edit found: List<
     }
   }
 
+  claim if succeeds {
+    found.size <= max((old found).size, @max_rows)
+  } else {
+    found.size > @max_rows
+  }
+
+  claim if fails {
+    every row: NearMiss {
+      times_listed(found, row) <= times_listed(old found, row) + @due(row, row.terms == terms)
+    }
+  }
+
   Totals { order, frequency_hz, width_hz } = totals
   if not @zones.touches(band_of(frequency_hz, width_hz)) { return }
 
@@ -178,8 +211,8 @@ fn Search.check_receivers(self, terms: [Term], totals: Totals, edit found: List<
 
     gap = gap_hz(frequency_hz, width_hz, channel)
     if gap > @criteria.margin_hz { continue }
-    if found.size >= @max_rows { fail TooManyRows {} }
     offset_hz = frequency_hz - channel.centre_hz
     found.push(NearMiss { terms, receiver, order, frequency_hz, width_hz, offset_hz, gap_hz: gap })
+    if found.size > @max_rows { fail TooManyRows {} }
   }
 }
