@@ -8,17 +8,41 @@ import ./ranking { Ranking, is_split_by_order, rows_of_run }
 // How many of each run's rows have been read.
 pub data Cursor { positions: List<Size> }
 
+spec fn Cursor.is_spelled(self, text: [u8], report_id: [u8]) -> Bool {
+  text.starts_with(report_id + ".")
+    and text[report_id.size + 1..].parts('.')
+      == @positions.map(position => signed_decimal(position))
+}
+
 // The text names its report, so that it can't skip rows in another one.
 pub fn Cursor.to_text(self, report_id: Str) -> Text {
+  claim if @positions.size > 0 { @is_spelled(result, report_id) }
+
   "{report_id}.{@positions.map(position => "{position}").join(".")}"
 }
 
+// Whether this is a place in a report whose runs have these sizes.
+pub spec fn Cursor.fits(self, run_sizes: [Size]) -> Bool {
+  @positions.size == run_sizes.size
+    and every run in 0..run_sizes.size { @positions[run] <= run_sizes[run] }
+}
+
 pub fn Cursor.start(run_sizes: [Size]) -> Cursor {
+  claim result.fits(run_sizes) and every position in result.positions { position == 0 }
+
   Cursor { positions: run_sizes.map(_ => Size(0)) }
 }
 
 // Returns none unless `text` is a place in this report. An empty text is its start.
 pub fn Cursor.parse(text: Str, report_id: Str, run_sizes: [Size]) -> Cursor? {
+  claim if result is some(cursor) { cursor.fits(run_sizes) }
+  claim if text.is_empty() { result == Cursor.start(run_sizes) }
+  claim every cursor: Cursor {
+    if run_sizes.size > 0 and cursor.fits(run_sizes) and cursor.is_spelled(text, report_id) {
+      result == cursor
+    }
+  }
+
   if text.is_empty() { return Cursor.start(run_sizes) }
   parts = (try text.strip_prefix("{report_id}.")).split('.').list()
   if parts.size != run_sizes.size { return none }
@@ -31,6 +55,12 @@ pub fn Cursor.parse(text: Str, report_id: Str, run_sizes: [Size]) -> Cursor? {
   }
 
   Cursor { positions }
+}
+
+// A reader who sends back a page's cursor goes on from the same place.
+pub proof fn Cursor.reads_back(self, report_id: Str, run_sizes: [Size]) {
+  require run_sizes.size > 0, @fits(run_sizes)
+  claim Cursor.parse(@to_text(report_id), report_id, run_sizes) == self
 }
 
 // `next` is none after the report's last row.
