@@ -2,8 +2,11 @@
 //
 // Either ranking takes each run's rows from the front (see ranking.stet). So a count for each run
 // says exactly which rows a reader has had, whichever rankings they used on the way.
+part proofs/paging
+
+import ./definition { is_ranked, ranks_before, times_listed }
 import ./product { NearMiss }
-import ./ranking { Ranking, is_split_by_order, rows_of_run }
+import ./ranking { Merged, Ranking, are_ahead_of_rest, are_ranked, is_split_by_order, rows_of_run }
 
 // How many of each run's rows have been read.
 pub data Cursor { positions: List<Size> }
@@ -66,31 +69,57 @@ pub proof fn Cursor.reads_back(self, report_id: Str, run_sizes: [Size]) {
 // `next` is none after the report's last row.
 pub data Page { rows: List<NearMiss>, next: Cursor? }
 
-// Returns the first `limit` rows, by `ranking`, of those that haven't been read.
-// `read_run(run, from, to)` has to return that range of a run's rows.
-pub fn Cursor.page<E>(
-  self,
-  run_sizes: [Size],
-  ranking: Ranking,
-  limit: Size,
-  read_run: fn(Size, Size, Size) -> List<NearMiss> fails E,
-) -> Page fails E {
-  // A page can't need more than `limit` rows from any one run.
-  var windows = List<List<NearMiss>>()
-  for run, from in @positions {
-    windows.push(read_run(run, from, min(from + limit, run_sizes[run])))
-  }
-
-  @advance(run_sizes, windows, ranking, limit)
-}
-
 // Where a reader is in one run after this page.
 spec fn Page.position(self, run_sizes: [Size], run: Int) -> Int {
   if @next is some(next) { next.positions.get(run) else 0 } else { run_sizes.get(run) else 0 }
 }
 
-// Makes a page from `windows`, which has each run's next unread rows.
-fn Cursor.advance(
+pub spec fn has_sizes(runs: [List<NearMiss>], run_sizes: [Size]) -> Bool {
+  runs.size == run_sizes.size and every run in 0..runs.size { runs[run].size == run_sizes[run] }
+}
+
+// How often `row` is still to come for a reader at `cursor`, which is none after the last page.
+pub spec fn times_unread(runs: [List<NearMiss>], cursor: Cursor?, row: NearMiss) -> Int {
+  rows = runs.get(row.order - 2) else return 0
+  from = cursor?.positions.get(row.order - 2) else return 0
+  if from <= rows.size { times_listed(rows[from..], row) } else { 0 }
+}
+
+// Whether this page is the one for a reader of `runs` who is at `cursor`.
+pub spec fn Page.follows(self, runs: [List<NearMiss>], cursor: Cursor, ranking: Ranking) -> Bool {
+  // Each unread row is either on the page or left for later, and nothing else is.
+  (every row: NearMiss {
+    times_unread(runs, cursor, row) == times_listed(@rows, row) + times_unread(runs, @next, row)
+  })
+    // The page is in order, and nothing that's left should have come before any of it.
+    and is_ranked(ranking, @rows)
+    and every row in @rows {
+      every left: NearMiss {
+        if times_unread(runs, @next, left) > 0 { not ranks_before(ranking, left, row) }
+      }
+    }
+}
+
+// Returns the range of one run that the next page may need. It can't need more than `limit` rows.
+pub fn Cursor.window(self, run_sizes: [Size], run: Size, limit: Size) -> (Size, Size) {
+  (@positions[run], min(@positions[run] + limit, run_sizes[run]))
+}
+
+pub spec fn Cursor.has_windows(
+  self,
+  runs: [List<NearMiss>],
+  windows: [List<NearMiss>],
+  limit: Int,
+) -> Bool {
+  windows.size == runs.size and @positions.size == runs.size and every run in 0..runs.size {
+    from = @positions[run]
+    from <= runs[run].size and windows[run] == runs[run][from..min(from + limit, runs[run].size)]
+  }
+}
+
+// Returns the first `limit` rows, by `ranking`, of those that haven't been read. `windows` has the
+// rows in each run's `window`.
+pub fn Cursor.page(
   self,
   run_sizes: [Size],
   windows: [List<NearMiss>],
@@ -115,10 +144,39 @@ fn Cursor.advance(
     }
   }
 
-  merged = ranking.merge(windows, limit)
-  positions = List.filled_by(@positions.size, run => Size(@positions[run] + merged.taken[run]))
-  Page {
-    rows: take merged.rows,
-    next: if positions == run_sizes { none } else { Cursor { positions } },
+  claim every runs: List<List<NearMiss>> {
+    if has_sizes(runs, run_sizes)
+        and @has_windows(runs, windows, limit)
+        and is_split_by_order(runs)
+        and are_ranked(ranking, runs) {
+      result.follows(runs, self, ranking)
+    }
   }
+
+  claim every runs: List<List<NearMiss>> {
+    if has_sizes(runs, run_sizes)
+        and @has_windows(runs, windows, limit)
+        and result.next is some(next) {
+      result.rows.size == limit and next.fits(run_sizes) and next.positions != run_sizes
+    }
+  }
+
+  Merged { rows, taken } = ranking.merge(windows, limit)
+  positions = List.filled_by(@positions.size, run => Size(@positions[run] + taken[run]))
+  page = Page { rows, next: if positions == run_sizes { none } else { Cursor { positions } } }
+
+  prove every runs: List<List<NearMiss>> {
+    if has_sizes(runs, run_sizes)
+        and @has_windows(runs, windows, limit)
+        and is_split_by_order(runs)
+        and are_ranked(ranking, runs) {
+      page.follows(runs, self, ranking)
+    }
+  } by {
+    prove is_split_by_order(windows) and are_ranked(ranking, windows)
+    prove page.takes(runs, self, taken)
+    page.is_due(runs, windows, self, taken, ranking, limit)
+  }
+
+  page
 }

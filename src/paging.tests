@@ -26,7 +26,12 @@ test "each page has the best of the unread rows, however the ranking and the lim
   loop {
     (by, limit) = requests[turn % requests.size]
     cursor = Cursor.parse(text, "r", sizes) else panic("a page's cursor was refused")
-    page = cursor.page(sizes, by, limit, (run, from, to) => copy runs[run][from..to])
+    windows = List.filled_by(runs.size, run => {
+      (from, to) = cursor.window(sizes, run, limit)
+      copy runs[run][from..to]
+    })
+
+    page = cursor.page(sizes, windows, by, limit)
 
     unread.sort_with((a, b) => by.precedes(a, b))
     expect page.rows == unread.first_items(limit)

@@ -128,6 +128,10 @@ pub fn Ranking.merge(self, runs: [List<NearMiss>], limit: Size) -> Merged {
     every i in 0..runs.size { rows_of_run(result.rows, i) == runs[i][..result.taken[i]] }
   }
 
+  claim if is_split_by_order(runs) {
+    every row in result.rows { lowest_order <= row.order < runs.size + lowest_order }
+  }
+
   claim if are_ranked(self, runs) {
     is_ranked(self, result.rows) and are_ahead_of_rest(self, result.rows, runs, result.taken)
   }

@@ -41,16 +41,31 @@ fn Ready.page(
   sort: Ranking,
   limit: Size,
 ) -> Page {
-  cursor.page(@run_sizes, sort, limit, (run, from, to) => {
-    var rows = List<NearMiss>()
-    while from + rows.size < to {
-      at = from + rows.size
-      chunk = access.chunk(state, viewer, @id, run, at / chunk_rows)
-      rows.extend(chunk.rows[at % chunk_rows..].first_items(to - at))
-    }
+  var windows = List<List<NearMiss>>()
+  for run in 0..@run_sizes.size {
+    (from, to) = cursor.window(@run_sizes, run, limit)
+    windows.push(read_rows(state, viewer, @id, run, from, to))
+  }
 
-    rows
-  })
+  cursor.page(@run_sizes, windows, sort, limit)
+}
+
+fn read_rows(
+  state: State,
+  viewer: Viewer,
+  id: Str,
+  run: Size,
+  from: Size,
+  to: Size,
+) -> List<NearMiss> {
+  var rows = List<NearMiss>()
+  while from + rows.size < to {
+    at = from + rows.size
+    chunk = access.chunk(state, viewer, id, run, at / chunk_rows)
+    rows.extend(chunk.rows[at % chunk_rows..].first_items(to - at))
+  }
+
+  rows
 }
 
 type PageSize = Int where 1 <= it <= 5_000
