@@ -18,7 +18,7 @@ import ./plan { Plan }
 import ./product { Criteria, NearMiss, count_products }
 import ./ranking
 import ./search
-import ./state { Chunk, Outcome, State, chunk_rows, database }
+import ./state { Chunk, Outcome, Report, State, chunk_rows, database }
 
 pub const max_products = 1_000_000_000
 pub const max_rows = 1_000_000  // which still fits in a spreadsheet
@@ -79,7 +79,7 @@ pub fn add_workers(edit router: http.Router<Text>) {
   })
 }
 
-// Returns none if the report has been deleted.
+// Returns none if the report is no longer pending.
 fn run_job(operator: Operator, key: ReportKey) -> Outcome? {
   work = try database.change(rules.no_caller(), (state, tx) => load(state, edit tx, operator, key))
   if is_small(work.plan, work.criteria) { return compute(operator, work) }
@@ -93,15 +93,21 @@ fn is_small(plan: Plan, criteria: Criteria) -> Bool {
 }
 
 fn load(state: State, edit tx: Tx, operator: Operator, key: ReportKey) -> Work? {
-  if not state.reports.has((key.owner, key.id)) { return none }
-  tx.act_for(operator, key.owner)
-  viewer = access.writer_for(tx)
-  report = access.report(state, viewer, key.id)
-  plan = access.revision(state, viewer, report.plan_id, report.revision)
+  report = try resume(state, edit tx, operator, key)
+  plan = access.revision(state, access.writer_for(tx), report.plan_id, report.revision)
   Work { key, plan, criteria: report.criteria }
 }
 
-// Finds and saves the report's rows. Returns none if it's deleted meanwhile.
+// Makes this a change for the report's owner, and returns the report if it's still pending. It may
+// have been deleted, or finished by another try.
+fn resume(state: State, edit tx: Tx, operator: Operator, key: ReportKey) -> Report? {
+  if not state.reports.has((key.owner, key.id)) { return none }
+  tx.act_for(operator, key.owner)
+  report = access.report(state, access.writer_for(tx), key.id)
+  if report.outcome is none { report } else { none }
+}
+
+// Finds and saves the report's rows. Returns none if it's no longer pending.
 fn compute(operator: Operator, work: Work) -> Outcome? {
   computed = cores.compute(() => {
     rows = search.near_misses(work.plan, work.criteria, max_rows)
@@ -132,7 +138,7 @@ fn compute(operator: Operator, work: Work) -> Outcome? {
   :ready(runs.value.map(rows => Size(rows.size)))
 }
 
-// Returns false if the report has been deleted.
+// Returns false if the report is no longer pending.
 fn save_rows(
   edit state: State,
   edit tx: Tx,
@@ -143,8 +149,7 @@ fn save_rows(
   rows: [NearMiss],
 ) -> Bool {
   ReportKey { owner, id } = key
-  if not state.reports.has((owner, id)) { return false }
-  tx.act_for(operator, owner)
+  if resume(state, edit tx, operator, key) is none { return false }
   for i, part in rows.chunks(chunk_rows) {
     state.chunks.put((owner, id, run, first_chunk + i), Private(owner, Chunk { rows: part }))
   }
@@ -154,9 +159,7 @@ fn save_rows(
 
 fn finish(edit state: State, edit tx: Tx, operator: Operator, key: ReportKey, outcome: Outcome?) {
   ReportKey { owner, id } = key
-  if not state.reports.has((owner, id)) { return }
-  tx.act_for(operator, owner)
-  var report = access.report(state, access.writer_for(tx), id)
+  var report = resume(state, edit tx, operator, key) else return
   report.outcome = outcome
   state.reports.put((owner, id), Private(owner, report))
 }

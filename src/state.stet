@@ -5,6 +5,7 @@ import server/saved_state { Tx }
 import server/store
 import ./plan { Name, Plan }
 import ./product { Criteria, NearMiss }
+import ./saved
 
 // A plan's latest revision, and its name there.
 pub data PlanHead { name: Name, revision: Int }
@@ -69,10 +70,18 @@ pub fn State.delete_report(edit self, key: (Text, Text), now: Moment) {
 
 // Deletes a removed member's data. The library calls it as that member.
 pub fn State.remove_member(edit self, edit tx: Tx, _member_id: Str) {
+  claim every key: (Text, Text) {
+    if key.0 == tx.user_id {
+      @reports.row(key) is none
+        and @plans.row(key) is none
+        and @reports.count_by(it => it.plan, key) == 0
+    }
+  }
+
   // A new table won't compile until it's listed here.
   State { plans: _, revisions: _, reports: _, chunks: _, deleted: _ } = self
-  for key in @reports.keys_in(:under(tx.user_id)) { @delete_report(key, tx.now) }
-  for key in @plans.keys_in(:under(tx.user_id)) { @delete_plan(key, tx.now) }
+  for (key, _) in @reports.remove_range(:under(tx.user_id)) { @deleted.put(key, tx.now) }
+  for (key, _) in @plans.remove_range(:under(tx.user_id)) { @deleted.put(key, tx.now) }
 }
 
 pub State is saved_state.Stored {
@@ -86,20 +95,24 @@ pub State is saved_state.Stored {
     State { plans, revisions, reports, chunks, deleted: _ } = after
 
     own_plans = plans.all_changes(before.plans, ((owner, _), _, now) => is_own(tx, owner, now))
-    tx.guard_rule("a coordinator changes only their own plans", own_plans)
+    kept_own_plans = tx.keeps_rule("a coordinator changes only their own plans", own_plans)
+    proved require kept_own_plans
 
     // The sweeper acts for nobody. Other rules say when a revision or a chunk may be removed.
     own_revisions = revisions.all_changes(before.revisions, ((owner, _, _), _, now) => {
       now is none or is_own(tx, owner, now)
     })
 
-    tx.guard_rule("a coordinator adds only their own revisions", own_revisions)
+    kept_own_revisions = tx.keeps_rule("a coordinator adds only their own revisions", own_revisions)
+    proved require kept_own_revisions
 
     revisions_fixed = revisions.all_changes(before.revisions, ((owner, id, _), was, now) => {
       was is none or (now is none and not plans.has((owner, id)))
     })
 
-    tx.guard_rule("a revision stays as it is for as long as its plan exists", revisions_fixed)
+    kept_revisions_fixed =
+      tx.keeps_rule("a revision stays as it is for as long as its plan exists", revisions_fixed)
+    proved require kept_revisions_fixed
 
     few_revisions = revisions.all_changes(before.revisions, ((owner, _, _), _, now) => {
       now is none or revisions.count_under(owner) <= 10_000
@@ -119,7 +132,8 @@ pub State is saved_state.Stored {
         before.chunks,
         ((owner, _, _, _), _, now) => now is none or is_own(tx, owner, now),
       )
-    tx.guard_rule("a coordinator changes only their own reports", own_reports)
+    kept_own_reports = tx.keeps_rule("a coordinator changes only their own reports", own_reports)
+    proved require kept_own_reports
 
     // The rules above keep a change to its user's own reports.
     reader = private_rows.read_as(tx.user_id)
@@ -130,14 +144,17 @@ pub State is saved_state.Stored {
       earlier.outcome is none and later == Report { ..earlier, outcome: later.outcome }
     })
 
-    tx.guard_rule("a report changes only by getting its outcome", reports_fixed)
+    kept_reports_fixed =
+      tx.keeps_rule("a report changes only by getting its outcome", reports_fixed)
+    proved require kept_reports_fixed
 
     rows_fixed = chunks.all_changes(before.chunks, ((owner, id, _, _), _, now) => {
       report = reports.get((owner, id)) else return now is none
       report.read(reader) is some(pending) and pending.outcome is none
     })
 
-    tx.guard_rule("a finished report's rows stay as they are", rows_fixed)
+    kept_rows_fixed = tx.keeps_rule("a finished report's rows stay as they are", rows_fixed)
+    proved require kept_rows_fixed
 
     has_revision = reports.all_changes(before.reports, ((owner, _), _, now) => {
       report = now?.read(reader) else return true
@@ -150,13 +167,21 @@ pub State is saved_state.Stored {
       now is not none or reports.count_by(it => it.plan, key) == 0
     })
 
-    tx.guard_rule("a plan is kept while it has reports", keeps_plan)
+    kept_keeps_plan = tx.keeps_rule("a plan is kept while it has reports", keeps_plan)
+    proved require kept_keeps_plan
 
     tx.guard_rule(
       "a coordinator has at most 100 reports",
       reports.count_under(tx.user_id) <= 100,
       message: "You have 100 reports. Delete one first.",
     )
+
+    // Only tests skip the proofs, since package.stet lets no route do it.
+    if not tx.skips_proof {
+      proved require if saved.has_each_revision(before) {
+        has_revision and saved.has_each_revision(after)
+      }
+    }
   }
 }
 

@@ -13,8 +13,17 @@ pub fn add_sweeper(edit router: http.Router<Text>) {
 
 fn sweep(edit state: State, edit tx: Tx, key: (Text, Text)) {
   tx.allow_when_full()
-  removed = state.revisions.remove_range(:under(key), limit: batch_size).size
-    + state.chunks.remove_range(:under(key), limit: batch_size).size
+
+  // A key doesn't say which it belonged to. Whatever it is, nothing that's still in use is removed.
+  var removed = 0
+  if not state.plans.has(key) {
+    removed += state.revisions.remove_range(:under(key), limit: batch_size).size
+  }
+
+  if not state.reports.has(key) {
+    removed += state.chunks.remove_range(:under(key), limit: batch_size).size
+  }
+
   if removed < batch_size {
     state.deleted.remove(key)
   } else {
