@@ -17,8 +17,9 @@ import ./access
 import ./plan { Plan }
 import ./product { Criteria, NearMiss, count_products }
 import ./ranking
+import ./runs
 import ./search
-import ./state { Chunk, Outcome, Report, State, chunk_rows, database }
+import ./state { Outcome, Report, State, chunk_rows, database }
 
 pub const max_products = 1_000_000_000
 pub const max_rows = 1_000_000  // which still fits in a spreadsheet
@@ -116,8 +117,8 @@ fn compute(operator: Operator, work: Work) -> Outcome? {
     return :too_many_rows
   }
 
-  runs = computed else fail error.new(503, "the search was interrupted")
-  for run, rows in runs.value {
+  ranked = computed else fail error.new(503, "the search was interrupted")
+  for run, rows in ranked.value {
     for batch, batch_rows in rows.chunks(chunk_rows * chunks_per_change) {
       is_wanted = database.change(rules.no_caller(), (state, tx) => {
         save_rows(
@@ -135,7 +136,7 @@ fn compute(operator: Operator, work: Work) -> Outcome? {
     }
   }
 
-  :ready(runs.value.map(rows => Size(rows.size)))
+  :ready(ranked.value.map(rows => Size(rows.size)))
 }
 
 // Returns false if the report is no longer pending.
@@ -144,22 +145,29 @@ fn save_rows(
   edit tx: Tx,
   operator: Operator,
   key: ReportKey,
-  run: Int,
-  first_chunk: Int,
+  run: Size,
+  first_chunk: Size,
   rows: [NearMiss],
 ) -> Bool {
-  ReportKey { owner, id } = key
   if resume(state, edit tx, operator, key) is none { return false }
-  for i, part in rows.chunks(chunk_rows) {
-    state.chunks.put((owner, id, run, first_chunk + i), Private(owner, Chunk { rows: part }))
-  }
-
+  runs.save(edit state, access.writer_for(tx), key.id, run, first_chunk, rows)
   true
 }
 
 fn finish(edit state: State, edit tx: Tx, operator: Operator, key: ReportKey, outcome: Outcome?) {
   ReportKey { owner, id } = key
   var report = resume(state, edit tx, operator, key) else return
+  if outcome is some(:ready(run_sizes))
+      and not runs.are_whole(
+        state,
+        access.writer_for(tx),
+        id,
+        report.criteria.max_order,
+        run_sizes,
+      ) {
+    panic("a report's rows are saved before it's marked ready")
+  }
+
   report.outcome = outcome
   state.reports.put((owner, id), Private(owner, report))
 }

@@ -8,6 +8,7 @@ import ./access { Viewer }
 import ./computing { max_products, max_rows }
 import ./plan { Hertz }
 import ./product { Criteria, Order, count_products }
+import ./runs
 import ./state { Report, State, database }
 
 pub fn add_routes(edit router: http.Router<Text>) {
@@ -46,6 +47,7 @@ fn create(caller: SignedIn<Text>, request: Request, id: Str, new: NewReport) -> 
     criteria = Criteria { max_order: new.max_order, margin_hz: new.margin_hz }
     report = Report { plan_id: id, revision, criteria, requested_at: tx.now, outcome: none }
     report_id = tx.new_id()
+    runs.expect_none(state, viewer, report_id)
     state.reports.insert((viewer.owner(), report_id), Private(viewer.owner(), report))
     computing.schedule(edit tx, report_id)
     Accepted(reply_for(state, viewer, report_id, report)).respond()

@@ -181,6 +181,9 @@ pub State is saved_state.Stored {
       proved require if saved.has_each_revision(before) {
         has_revision and saved.has_each_revision(after)
       }
+
+      // A report that's ready has all of its rows. This rests on the tests in runs.stet.
+      proved require if saved.has_whole_runs(before) { saved.has_whole_runs(after) }
     }
   }
 }

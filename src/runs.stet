@@ -1,0 +1,72 @@
+// Saves a report's runs in chunks, and makes sure that none is missing when it's marked ready.
+//
+// Reading a whole report in one change would hold up every other writer. So each chunk is tested as
+// it's saved, and then only the end of each run. saved.stet proves that that's enough.
+import server/private_rows { Private }
+import ./access { Viewer }
+import ./product { NearMiss, Order }
+import ./saved
+import ./state { Chunk, State, chunk_rows }
+
+// Call this before adding a report.
+pub fn expect_none(state: State, viewer: Viewer, id: Str) {
+  if state.chunks.count_under((viewer.owner(), id)) > 0 { panic("a new report has no rows") }
+}
+
+// Saves `rows` as the chunks of a run from `first_chunk` on. Those before it have to be there.
+pub fn save(
+  edit state: State,
+  viewer: Viewer,
+  id: Str,
+  run: Size,
+  first_chunk: Size,
+  rows: [NearMiss],
+) {
+  owner = viewer.owner()
+  for i, part in rows.chunks(chunk_rows) {
+    invariant if saved.has_no_gaps(old state) { saved.has_no_gaps(state) }
+
+    position = first_chunk + i
+    if position > 0 and chunk_size(state, viewer, id, run, position - 1) != chunk_rows {
+      panic("a chunk follows a full one")
+    }
+
+    if part.size < chunk_rows and state.chunks.has((owner, id, run, position + 1)) {
+      panic("only a run's last chunk is short")
+    }
+
+    state.chunks.put((owner, id, run, position), Private(owner, Chunk { rows: part }))
+  }
+}
+
+// Whether there's a run for each order, whose last chunk ends with its last row.
+pub fn are_whole(
+  state: State,
+  viewer: Viewer,
+  id: Str,
+  max_order: Order,
+  run_sizes: [Size],
+) -> Bool {
+  claim if result {
+    run_sizes.size == max_order - 1 and saved.has_ends(state, viewer.owner(), id, run_sizes)
+  }
+
+  for run, size in run_sizes {
+    count = size.ceil_div(chunk_rows)
+    if state.chunks.has((viewer.owner(), id, run, count)) { return false }
+    if count > 0
+        and chunk_size(state, viewer, id, run, count - 1) != size - (count - 1) * chunk_rows {
+      return false
+    }
+  }
+
+  run_sizes.size == max_order - 1
+}
+
+// Returns 0 if the chunk isn't there.
+fn chunk_size(state: State, viewer: Viewer, id: Str, run: Int, position: Int) -> Int {
+  claim result == saved.chunk_size(state, viewer.owner(), id, run, position)
+
+  stored = state.chunks.get((viewer.owner(), id, run, position)) else return 0
+  viewer.read(stored)?.rows.size else 0
+}
