@@ -100,6 +100,13 @@ pub spec fn Page.follows(self, runs: [List<NearMiss>], cursor: Cursor, ranking: 
     }
 }
 
+// Whether the page is full and there's more to read, or else it's the last. So paging comes to an
+// end.
+pub spec fn Page.is_filled(self, run_sizes: [Size], limit: Int) -> Bool {
+  next = @next else return @rows.size <= limit
+  @rows.size == limit and next.fits(run_sizes) and next.positions != run_sizes
+}
+
 // Returns the range of one run that the next page may need. It can't need more than `limit` rows.
 pub fn Cursor.window(self, run_sizes: [Size], run: Size, limit: Size) -> (Size, Size) {
   (@positions[run], min(@positions[run] + limit, run_sizes[run]))
@@ -154,10 +161,8 @@ pub fn Cursor.page(
   }
 
   claim every runs: List<List<NearMiss>> {
-    if has_sizes(runs, run_sizes)
-        and @has_windows(runs, windows, limit)
-        and result.next is some(next) {
-      result.rows.size == limit and next.fits(run_sizes) and next.positions != run_sizes
+    if has_sizes(runs, run_sizes) and @has_windows(runs, windows, limit) {
+      result.is_filled(run_sizes, limit)
     }
   }
 

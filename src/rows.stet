@@ -7,11 +7,13 @@ import server/http { Request, SignedIn }
 import server/sheets
 import server/verbs { Verbs }
 import ./access { Viewer }
-import ./paging { Cursor, Page }
+import ./paging { Cursor, Page, has_sizes }
 import ./plan { Plan }
 import ./product { NearMiss, Term }
-import ./ranking { Ranking }
-import ./state { State, chunk_rows, database }
+import ./ranking { Ranking, are_ranked, is_split_by_order }
+import ./runs
+import ./saved
+import ./state { State, database }
 
 pub fn add_routes(edit router: http.Router<Text>) {
   router.read("GET /reports/:id/rows", show_page)
@@ -33,6 +35,11 @@ fn ready_report(state: State, viewer: Viewer, id: Str) -> Ready {
   Ready { id, revision: report.revision, plan, run_sizes }
 }
 
+spec fn Ready.has_runs(self, state: State, viewer: Viewer, ranked: [List<NearMiss>]) -> Bool {
+  has_sizes(ranked, @run_sizes)
+    and every run in 0..ranked.size { saved.has_run(state, viewer.owner(), @id, run, ranked[run]) }
+}
+
 fn Ready.page(
   self,
   state: State,
@@ -41,31 +48,34 @@ fn Ready.page(
   sort: Ranking,
   limit: Size,
 ) -> Page {
+  // If the report's ranked runs were saved, this is the page of them that's due.
+  claim every ranked: List<List<NearMiss>> {
+    if succeeds
+        and cursor.fits(@run_sizes)
+        and @has_runs(state, viewer, ranked)
+        and is_split_by_order(ranked)
+        and are_ranked(sort, ranked) {
+      result.follows(ranked, cursor, sort) and result.is_filled(@run_sizes, limit)
+    }
+  }
+
   var windows = List<List<NearMiss>>()
   for run in 0..@run_sizes.size {
+    invariant windows.size == run
+    invariant every ranked: List<List<NearMiss>> {
+      if cursor.fits(@run_sizes) and @has_runs(state, viewer, ranked) {
+        every i in 0..run {
+          windows[i]
+            == ranked[i][cursor.positions[i]..min(cursor.positions[i] + limit, ranked[i].size)]
+        }
+      }
+    }
+
     (from, to) = cursor.window(@run_sizes, run, limit)
-    windows.push(read_rows(state, viewer, @id, run, from, to))
+    windows.push(runs.read_rows(state, viewer, @id, run, from, to))
   }
 
   cursor.page(@run_sizes, windows, sort, limit)
-}
-
-fn read_rows(
-  state: State,
-  viewer: Viewer,
-  id: Str,
-  run: Size,
-  from: Size,
-  to: Size,
-) -> List<NearMiss> {
-  var rows = List<NearMiss>()
-  while from + rows.size < to {
-    at = from + rows.size
-    chunk = access.chunk(state, viewer, id, run, at / chunk_rows)
-    rows.extend(chunk.rows[at % chunk_rows..].first_items(to - at))
-  }
-
-  rows
 }
 
 type PageSize = Int where 1 <= it <= 5_000

@@ -5,6 +5,7 @@ import ./product { Criteria }
 import ./samples { plan_of }
 import ./scenes { finished_report, gala, sign_up, upload }
 import ./search
+import ./state { chunk_rows }
 
 with scenarios
 

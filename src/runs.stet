@@ -22,11 +22,19 @@ pub fn save(
   first_chunk: Size,
   rows: [NearMiss],
 ) {
+  claim every at in 0..rows.size {
+    saved.row(state, viewer.owner(), id, run, first_chunk * chunk_rows + at) == rows[at]
+  }
+
   owner = viewer.owner()
-  for i, part in rows.chunks(chunk_rows) {
+  for i in 0..rows.size.ceil_div(chunk_rows) {
     invariant if saved.has_no_gaps(old state) { saved.has_no_gaps(state) }
 
-    position = first_chunk + i
+    invariant every at in 0..min(i * chunk_rows, rows.size) {
+      saved.row(state, owner, id, run, first_chunk * chunk_rows + at) == rows[at]
+    }
+
+    (position, part) = (first_chunk + i, rows[i * chunk_rows..].first_items(chunk_rows))
     if position > 0 and chunk_size(state, viewer, id, run, position - 1) != chunk_rows {
       panic("a chunk follows a full one")
     }
@@ -37,6 +45,39 @@ pub fn save(
 
     state.chunks.put((owner, id, run, position), Private(owner, Chunk { rows: part }))
   }
+}
+
+// Returns a range of the rows of a ready report's run.
+pub fn read_rows(
+  state: State,
+  viewer: Viewer,
+  id: Str,
+  run: Size,
+  from: Size,
+  to: Size,
+) -> List<NearMiss> {
+  claim every whole: List<NearMiss> {
+    if succeeds
+        and saved.has_run(state, viewer.owner(), id, run, whole)
+        and from <= to <= whole.size {
+      result == whole[from..to]
+    }
+  }
+
+  var rows = List<NearMiss>()
+  while from + rows.size < to {
+    invariant from > to or from + rows.size <= to
+    invariant every i in 0..rows.size {
+      saved.row(state, viewer.owner(), id, run, from + i) == rows[i]
+    }
+
+    at = from + rows.size
+    chunk = access.chunk(state, viewer, id, run, at / chunk_rows)
+    start = at % chunk_rows
+    rows.extend(chunk.rows[start..min(start + to - at, chunk_rows)])
+  }
+
+  rows
 }
 
 // Whether there's a run for each order, whose last chunk ends with its last row.

@@ -71,6 +71,11 @@ pub spec fn row(state: State, owner: Str, id: Str, run: Int, at: Int) -> NearMis
   chunk(state, owner, id, run, at / chunk_rows)?.rows.get(at % chunk_rows)
 }
 
+// Whether one of a report's runs is saved with these rows.
+pub spec fn has_run(state: State, owner: Str, id: Str, run: Int, rows: [NearMiss]) -> Bool {
+  every at in 0..rows.size { row(state, owner, id, run, at) == rows[at] }
+}
+
 // A report that's ready has every row that its sizes promise.
 pub proof fn no_row_is_missing(state: State, owner: Text, id: Text, run: Size, at: Size) {
   require has_whole_runs(state)
