@@ -14,10 +14,13 @@ import server/rules
 import server/saved_state { Operator, Tx }
 import server/work_queue
 import ./access
+import ./definition { has_more_near_misses_than, is_near_miss }
+import ./paging { Cursor, times_unread }
 import ./plan { Plan }
 import ./product { Criteria, NearMiss, count_products }
-import ./ranking
+import ./ranking { Ranking, are_ranked, is_split_by_order }
 import ./runs
+import ./saved
 import ./search
 import ./state { Outcome, Report, State, chunk_rows, database }
 
@@ -94,6 +97,14 @@ fn is_small(plan: Plan, criteria: Criteria) -> Bool {
 }
 
 fn load(state: State, edit tx: Tx, operator: Operator, key: ReportKey) -> Work? {
+  // A report is computed from its own revision and settings, whatever has been uploaded since.
+  claim if succeeds and result is some(work) {
+    work.key == key
+      and saved.report(state, key.owner, key.id) is some(report)
+      and work.criteria == report.criteria
+      and saved.revision(state, key.owner, report.plan_id, report.revision) == work.plan
+  }
+
   report = try resume(state, edit tx, operator, key)
   plan = access.revision(state, access.writer_for(tx), report.plan_id, report.revision)
   Work { key, plan, criteria: report.criteria }
@@ -108,12 +119,31 @@ fn resume(state: State, edit tx: Tx, operator: Operator, key: ReportKey) -> Repo
   if report.outcome is none { report } else { none }
 }
 
+fn ranked_runs(plan: Plan, criteria: Criteria) -> List<List<NearMiss>> {
+  // A reader at the start has each near miss to come, once, and nothing else.
+  claim every start: Cursor {
+    if succeeds and start.positions.size == result.size and start.positions.all(at => at == 0) {
+      every row: NearMiss {
+        times_unread(result, start, row) == if is_near_miss(plan, criteria, row) { 1 } else { 0 }
+      }
+    }
+  }
+
+  // This is what paging needs of the runs.
+  claim if succeeds {
+    is_split_by_order(result) and every sort: Ranking { are_ranked(sort, result) }
+  }
+
+  claim if fails { has_more_near_misses_than(plan, criteria, 1_000_000) }
+
+  ranking.into_runs(search.near_misses(plan, criteria, max_rows), criteria.max_order)
+}
+
 // Finds and saves the report's rows. Returns none if it's no longer pending.
 fn compute(operator: Operator, work: Work) -> Outcome? {
-  computed = cores.compute(() => {
-    rows = search.near_misses(work.plan, work.criteria, max_rows)
-    Frozen.of(ranking.into_runs(rows, work.criteria.max_order))
-  }) catch search.TooManyRows(_) {
+  computed = cores.compute(
+    () => Frozen.of(ranked_runs(work.plan, work.criteria))
+  ) catch search.TooManyRows(_) {
     return :too_many_rows
   }
 

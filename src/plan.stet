@@ -21,6 +21,13 @@ pub data Plan { name: Name, transmitters: Channels, receivers: Channels }
 // Returns the channels in order of name, or none if two have the same one. Reports break ties by a
 // channel's position, so this keeps them from depending on the order of an upload.
 pub fn by_name(channels: Channels) -> Channels? {
+  claim if result is some(sorted) {
+    is_permutation(sorted, channels)
+      and every i in 1..sorted.size { sorted[i - 1].name < sorted[i].name }
+  }
+
+  claim (result is not none) == channels.all_distinct(channel => channel.name)
+
   sorted = channels.sorted_by(channel => channel.name[..])
   for i in 1..sorted.size {
     if sorted[i].name == sorted[i - 1].name { return none }

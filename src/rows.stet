@@ -24,6 +24,15 @@ pub fn add_routes(edit router: http.Router<Text>) {
 data Ready { id: Text, revision: Int, plan: Plan, run_sizes: List<Size> }
 
 fn ready_report(state: State, viewer: Viewer, id: Str) -> Ready {
+  // Rows are shown with the names from the report's own revision.
+  claim if succeeds {
+    result.id == id
+      and saved.report(state, viewer.owner(), id) is some(report)
+      and report.outcome == some(:ready(result.run_sizes))
+      and result.revision == report.revision
+      and saved.revision(state, viewer.owner(), report.plan_id, report.revision) == result.plan
+  }
+
   report = access.report(state, viewer, id)
   run_sizes = match report.outcome {
     some(:ready(sizes)) => sizes

@@ -1,6 +1,7 @@
 // What's always true of the saved data as a whole. A new server starts out this way, and
 // `State.rules` has each change prove that it stays so. Only claims use this.
 import server/private_rows { Private }
+import ./plan { Plan }
 import ./product { NearMiss }
 import ./state { Chunk, Report, State, chunk_rows }
 
@@ -11,6 +12,10 @@ spec fn opened<T: Copy + Owned>(stored: Private<T>?, owner: Str) -> T? {
 
 pub spec fn report(state: State, owner: Str, id: Str) -> Report? {
   opened(state.reports.row((owner, id)), owner)
+}
+
+pub spec fn revision(state: State, owner: Str, plan_id: Str, number: Int) -> Plan? {
+  opened(state.revisions.row((owner, plan_id, try Int.of(number))), owner)
 }
 
 // Every report's plan is still there, and so is the revision that it was asked for.
