@@ -1,4 +1,4 @@
-import server/scenarios { becomes_true, wait }
+import server/scenarios { TestClient, becomes_true, kill, power_loss, set_disk_fault, start, wait }
 import ./main
 import ./samples { plan_of }
 import ./scenes { sign_up, upload }
@@ -50,5 +50,52 @@ test "whatever fails, a large report that was accepted is finished" with scenari
     expect becomes_true(2m, () => ann.get("/reports/{id}").text_at("status") == "ready")
     page = ann.get("/reports/{id}/rows")
     expect page.int_at("rows.size") == 1 and page.int_at("rows.0.frequency_hz") == 2
+  })
+}
+
+// All 10,201 products of order 2 are listed, so the run is saved in two batches.
+const two_batches = plan_of(List.filled_by(101, i => (1_000 + i * i, 0)), [(1_000, 0)])
+const wide_margin = `{"max_order":2,"margin_hz":1000000}`
+
+expect count_products(101, 2) is some(rows) and rows > chunk_rows * chunks_per_change
+
+fn expect_every_row(client: TestClient, id: Str) {
+  expect becomes_true(2m, () => client.get("/reports/{id}").text_at("status") == "ready")
+  sheet = client.get("/reports/{id}/rows.csv").body
+  lines = sheet.lines()
+  expect lines.size == 10_202 and Set.of(lines.map(line => Text(line))).size == 10_202
+}
+
+test "whatever fails, a run that's saved in two batches is whole" with scenarios {
+  set_time_limit(5m)
+  scenarios.run(main.main, () => {
+    ann = sign_up("ann")
+    path = "/plans/{upload(ann, two_batches)}/reports"
+    client = ann.with_header("idempotency-key", "k")
+    simulate(() => {
+      _ = client.post(path, wide_margin)
+      wait(1s)
+    })
+
+    expect_every_row(ann, client.post(path, wide_margin).text_at("id"))
+  })
+}
+
+// The simulation above is too long to try every write. Here each change takes a second to sync, so
+// this stops the server in each in turn: the first batch, the second, and marking it ready.
+test "a crash between two batches of a run loses and repeats no row" with scenarios {
+  set_time_limit(5m)
+  (seconds, loses_power) = (each(0..3), each(false, true))
+  scenarios.run(main.main, () => {
+    ann = sign_up("ann")
+    path = "/plans/{upload(ann, two_batches)}/reports"
+    set_disk_fault(:slow(1s))
+    id = ann.post(path, wide_margin).text_at("id")
+    wait(1s * seconds + 500ms)
+    expect ann.get("/reports/{id}").text_at("status") == "pending"
+    if loses_power { power_loss() } else { kill() }
+    set_disk_fault(:ok)
+    start([])
+    expect_every_row(ann, id)
   })
 }
