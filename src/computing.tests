@@ -1,7 +1,7 @@
 import server/scenarios { TestClient, becomes_true, kill, power_loss, set_disk_fault, start, wait }
 import ./main
 import ./samples { plan_of }
-import ./scenes { sign_up, upload }
+import ./scenes { sign_up, two_batches, upload, wide_margin }
 
 // This has 400 products of order 2, and 200 receivers, so its report goes to a worker. The only
 // near miss is the second harmonic of 1 Hz.
@@ -52,10 +52,6 @@ test "whatever fails, a large report that was accepted is finished" with scenari
     expect page.int_at("rows.size") == 1 and page.int_at("rows.0.frequency_hz") == 2
   })
 }
-
-// All 10,201 products of order 2 are listed, so the run is saved in two batches.
-const two_batches = plan_of(List.filled_by(101, i => (1_000 + i * i, 0)), [(1_000, 0)])
-const wide_margin = `{"max_order":2,"margin_hz":1000000}`
 
 expect count_products(101, 2) is some(rows) and rows > chunk_rows * chunks_per_change
 

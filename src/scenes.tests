@@ -2,6 +2,7 @@
 import json { Json }
 import server/scenarios { Reply, TestClient, anonymous, as_user, becomes_true }
 import ./plan { Channels, Plan }
+import ./samples { plan_of }
 
 pub fn sign_up(name: Str) -> TestClient {
   as_user(name).with_login(anonymous().post("/join", "name={name}&password={name}+password", :form))
@@ -18,6 +19,10 @@ pub const gala = `{"name":"Gala","transmitters":[`
   + `{"name":"B","centre_hz":500400000,"bandwidth_hz":200000},`
   + `{"name":"A","centre_hz":500000000,"bandwidth_hz":200000}],`
   + `"receivers":[{"name":"Desk","centre_hz":500000000,"bandwidth_hz":100000}]}`
+
+// All 10,201 products of order 2 are listed, so its run is saved in two batches, and swept in two.
+pub const two_batches = plan_of(List.filled_by(101, i => (1_000 + i * i, 0)), [(1_000, 0)])
+pub const wide_margin = `{"max_order":2,"margin_hz":1000000}`
 
 data Upload is Json { name: Text, transmitters: Channels, receivers: Channels }
 

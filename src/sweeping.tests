@@ -1,9 +1,9 @@
 import tasks
 import server/private_rows { Private }
-import server/scenarios { count_files_containing, day, wait }
+import server/scenarios { count_files_containing, day, power_loss, set_disk_fault, start, wait }
 import ./main
-import ./scenes { finished_report, gala, sign_up }
-import ./state { Chunk }
+import ./scenes { finished_report, gala, sign_up, two_batches, upload, wide_margin }
+import ./state { Chunk, chunk_rows }
 
 const third_order = `{"max_order":3,"margin_hz":50000}`
 
@@ -25,12 +25,49 @@ test "a deleted report's chunks go in batches, and no other report's do" {
   expect state.chunks.count_under(("ann", "r2")) == 2 * batch_size + 1
 }
 
-// Only a plan's revisions have the names of its channels. The store erases what has been removed
-// within a day.
-fn expect_revisions_erased() {
-  expect count_files_containing("Desk") > 0
+// Only a plan's revisions have the names of its channels, and each of a report's chunks has the
+// report's id in its key. The store erases what has been removed within a day.
+fn expect_erased(texts: [Text]) {
+  for text in texts { expect count_files_containing(text) > 0 }
   wait(day * 2)
-  expect count_files_containing("Desk") == 0
+  for text in texts { expect count_files_containing(text) == 0 }
+}
+
+test "a deleted report's rows leave the disk, even across a crash, and no other report's do"
+    with scenarios {
+  set_time_limit(5m)
+  crashes = each(false, true)
+  scenarios.run(main.main, () => {
+    ann = sign_up("ann")
+    plan_id = upload(ann, two_batches)
+    kept = finished_report(ann, plan_id, wide_margin).text_at("id")
+    deleted = finished_report(ann, plan_id, wide_margin)
+    expect deleted.int_at("row_count") > batch_size * chunk_rows
+    sheet = ann.get("/reports/{kept}/rows.csv").body
+
+    // The slow disk keeps the sweeper from finishing before the power fails.
+    set_disk_fault(:slow(1s))
+    expect ann.delete("/reports/{deleted.text_at("id")}").status() == 204
+    if crashes { power_loss() }
+    set_disk_fault(:ok)
+    if crashes { start([]) }
+
+    expect_erased([deleted.text_at("id")])
+    expect ann.get("/reports/{kept}/rows.csv").body == sheet
+  })
+}
+
+test "a report that's deleted between two batches leaves no rows" with scenarios {
+  scenarios.run(main.main, () => {
+    ann = sign_up("ann")
+    path = "/plans/{upload(ann, two_batches)}/reports"
+    set_disk_fault(:slow(1s))
+    id = ann.post(path, wide_margin).text_at("id")
+    wait(500ms)  // The first batch is being synced.
+    expect ann.delete("/reports/{id}").status() == 204
+    set_disk_fault(:ok)
+    expect_erased([id])
+  })
 }
 
 test "a plan can be deleted once its reports have been" with scenarios {
@@ -48,7 +85,7 @@ test "a plan can be deleted once its reports have been" with scenarios {
     expect ann.post("/plans/{plan_id}/reports", `{"max_order":2,"margin_hz":0,"revision":21}`)
         .status()
       == 404
-    expect_revisions_erased()
+    expect_erased(["Desk", id])
   })
 }
 
@@ -87,9 +124,10 @@ test "a coordinator who leaves takes their plans and reports along" with scenari
   scenarios.run(main.main, () => {
     ann = sign_up("ann")
     plan_id = ann.post("/plans", gala).text_at("id")
-    _ = finished_report(ann, plan_id, third_order)
-    expect ann.post("/plans/{plan_id}/reports", third_order).status() == 202
+    finished = finished_report(ann, plan_id, third_order)
+    pending = ann.post("/plans/{plan_id}/reports", third_order)
+    expect pending.status() == 202
     expect ann.delete("/me").status() == 204
-    expect_revisions_erased()
+    expect_erased(["Desk", finished.text_at("id"), pending.text_at("id")])
   })
 }
