@@ -42,6 +42,37 @@ test "nobody else can tell that Ann has a plan" with scenarios {
   })
 }
 
+// Here both worlds have the plan, so the outsiders know its id.
+test "nobody else can tell that Ann has a second revision" with scenarios {
+  set_time_limit(5m)
+  two_worlds.run(with_server, worlds => {
+    (ann, bo) = (set_up_customer("ann").people[0], set_up_customer("bo").people[0])
+    id = ann.post("/plans", gala).text_at("id")
+    _ = worlds.secretly(owner: ann, outsiders: [bo, anonymous()], () => {
+      expect ann.put("/plans/{id}", gala.replace("Gala", "Encore")).status() == 200
+      ann.get("/plans/{id}/revisions/2")
+    })
+
+    _ = bo.post("/plans/{id}/reports", `{"max_order":3,"margin_hz":0,"revision":2}`)
+    worlds.also_get(["/plans/{id}/revisions/2"])
+  })
+}
+
+test "nobody else can tell that Ann has a report" with scenarios {
+  set_time_limit(5m)
+  two_worlds.run(with_server, worlds => {
+    (ann, bo) = (set_up_customer("ann").people[0], set_up_customer("bo").people[0])
+    plan_id = ann.post("/plans", gala).text_at("id")
+    report = worlds.secretly(owner: ann, outsiders: [bo, anonymous()], () => {
+      finished_report(ann, plan_id, `{"max_order":3,"margin_hz":500000}`)
+    })
+
+    // A cursor's refusal could give away the size of a run.
+    id = report.text_at("id")
+    worlds.also_get(["{id}.0.1", "{id}.0.999"].map(cursor => "/reports/{id}/rows?cursor={cursor}"))
+  })
+}
+
 test "an old session needs the password to delete the account" with scenarios {
   with_server(() => {
     ann = sign_up("ann")
