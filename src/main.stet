@@ -16,6 +16,7 @@ import ./access
 import ./accounts
 import ./computing
 import ./plans
+import ./privacy
 import ./reports
 import ./rows
 import ./state { database }
