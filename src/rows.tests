@@ -99,6 +99,19 @@ test "a pending report shows no rows" {
   })
 }
 
+fn formula_of(coefficients: [Int]) -> Text {
+  terms =
+    List.filled_by(coefficients.size, i => Term { transmitter: i, coefficient: coefficients[i] })
+  formula(crowded, terms)
+}
+
+test formula_of {
+  [3]         => "3*0000"
+  [1, 1]      => "0000 + 0001"
+  [2, -1, 1]  => "2*0000 + 0002 - 0001"
+  [-2, -1, 4] => "4*0002 - 2*0000 - 0001"
+}
+
 fn cells_of(sheet: Str) -> List<List<Text>> {
   csv.rows(sheet.strip_prefix("\u{feff}") else panic("it has no byte-order mark"), ',')
 }

@@ -1,6 +1,6 @@
 #!/usr/bin/env python3
 """Runs the largest plan, and a report with the most rows allowed, through the built server."""
-import csv, gzip, io, json, os, subprocess, time, urllib.request
+import csv, gzip, http.client, io, json, os, subprocess, time, urllib.error, urllib.request
 
 token = ""
 
@@ -80,6 +80,32 @@ def check_download(report):
     assert len(gaps) == row_count and gaps == sorted(gaps)
 
 
+def check_failed(report):
+    """A failed report shows none of its rows."""
+    assert report["status"] == "failed" and "row_count" not in report
+    for path in ["rows", "rows.csv"]:
+        try:
+            fetch("GET", f"/reports/{report['id']}/{path}")
+            raise AssertionError("a failed report was served")
+        except urllib.error.HTTPError as refusal:
+            assert refusal.code == 409 and json.load(refusal)["error"] == "report_failed"
+
+
+def check_deletion_during_download(report):
+    """A download that's cut short mustn't look like a whole one."""
+    path = f"/reports/{report['id']}"
+    headers = {"authorization": f"Bearer {token}"}
+    request = urllib.request.Request(f"{os.environ['URL']}{path}/rows.csv", headers=headers)
+    with urllib.request.urlopen(request, timeout=120) as reply:
+        assert reply.read(1000)  # The rest is far more than the socket's buffers hold.
+        fetch("DELETE", path)
+        try:
+            reply.read()
+            raise AssertionError("the download ended as if it were whole")
+        except (http.client.IncompleteRead, ConnectionResetError):
+            pass
+
+
 def main():
     server = start()
     try:
@@ -94,11 +120,11 @@ def main():
         server.wait()
         server = start()
 
-        assert finished(too_large)["status"] == "failed"
+        check_failed(finished(too_large))
         assert finished(full)["row_count"] == row_count
         check_pages(full)
         check_download(full)
-        fetch("DELETE", f"/reports/{full['id']}")
+        check_deletion_during_download(full)
     finally:
         server.kill()
         server.wait()
