@@ -178,8 +178,6 @@ pub fn Cursor.page(
       page.follows(runs, self, ranking)
     }
   } by {
-    prove is_split_by_order(windows) and are_ranked(ranking, windows)
-    prove page.takes(runs, self, taken)
     page.is_due(runs, windows, self, taken, ranking, limit)
   }
 

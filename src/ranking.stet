@@ -92,13 +92,10 @@ pub fn into_runs(take rows: List<NearMiss>, max_order: Order) -> List<List<NearM
       }
     }
 
-    invariant is_split_by_order(runs)
-
     runs[next.order - lowest_order].push(next)
   }
 
   for done, edit run in runs {
-    invariant is_split_by_order(runs)
     invariant every i in 0..done { is_ranked(:closeness, runs[i]) }
 
     sort_run(edit run)

@@ -66,11 +66,6 @@ pub fn read_rows(
 
   var rows = List<NearMiss>()
   while from + rows.size < to {
-    invariant from > to or from + rows.size <= to
-    invariant every i in 0..rows.size {
-      saved.row(state, viewer.owner(), id, run, from + i) == rows[i]
-    }
-
     at = from + rows.size
     chunk = access.chunk(state, viewer, id, run, at / chunk_rows)
     start = at % chunk_rows

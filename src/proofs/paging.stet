@@ -19,25 +19,6 @@ spec fn Page.takes(self, runs: [List<NearMiss>], cursor: Cursor, taken: [Size]) 
     }
 }
 
-proof fn Page.moves_row(
-  self,
-  runs: [List<NearMiss>],
-  cursor: Cursor,
-  taken: [Size],
-  row: NearMiss,
-) {
-  require @takes(runs, cursor, taken)
-  claim times_unread(runs, cursor, row) == times_listed(@rows, row) + times_unread(runs, @next, row)
-
-  run = row.order - 2
-  if 0 <= run < runs.size {
-    from = cursor.positions[run]
-    to = from + taken[run]
-    prove times_listed(@rows, row) == times_listed(rows_of_run(@rows, run), row)
-    prove runs[run][from..] == runs[run][from..to] + runs[run][to..]
-  }
-}
-
 // A row beyond a window ranks behind the window's own rows. If some of those are left, the merge
 // passed them over. If none are, they fill the page.
 proof fn Page.is_ahead_of(
@@ -59,16 +40,7 @@ proof fn Page.is_ahead_of(
   run = left.order - 2
   from = cursor.positions[run]
   to = from + taken[run]
-  prove runs[run][to..].has(left)
-  prove is_ranked(ranking, runs[run])
-  if taken[run] < windows[run].size {
-    prove windows[run][taken[run]] == runs[run][to]
-    prove not ranks_before(ranking, runs[run][to], row)
-    prove not ranks_before(ranking, left, runs[run][to])
-  } else {
-    prove rows_of_run(@rows, run).size == @rows.size
-    prove runs[run][from..to].has(row)
-  }
+  if taken[run] < windows[run].size { prove windows[run][taken[run]] == runs[run][to] }
 }
 
 proof fn Page.is_due(
@@ -84,12 +56,6 @@ proof fn Page.is_due(
   require are_ranked(ranking, runs), are_ahead_of_rest(ranking, @rows, windows, taken)
   require @rows.size <= limit, is_ranked(ranking, @rows)
   claim @follows(runs, cursor, ranking)
-
-  prove every row: NearMiss {
-    times_unread(runs, cursor, row) == times_listed(@rows, row) + times_unread(runs, @next, row)
-  } by {
-    @moves_row(runs, cursor, taken, row)
-  }
 
   prove every row in @rows {
     every left: NearMiss {
