@@ -1,6 +1,6 @@
 // Saves a report's runs in chunks, and makes sure that none is missing when it's marked ready.
 //
-// Reading a whole report in one change would hold up every other writer. So each chunk is tested as
+// Reading a whole report in one change would hold up every other writer. So each batch is tested as
 // it's saved, and then only the end of each run. saved.stet proves that that's enough.
 import server/private_rows { Private }
 import ./access { Viewer }
@@ -26,19 +26,22 @@ pub fn save(
     saved.row(state, viewer.owner(), id, run, first_chunk * chunk_rows + at) == rows[at]
   }
 
+  if first_chunk > 0 and chunk_size(state, viewer, id, run, first_chunk - 1) != chunk_rows {
+    panic("a batch follows a full chunk")
+  }
+
   owner = viewer.owner()
   for i in 0..rows.size.ceil_div(chunk_rows) {
     invariant if saved.has_no_gaps(old state) { saved.has_no_gaps(state) }
 
+    invariant first_chunk + i == 0
+      or i * chunk_rows >= rows.size
+      or saved.chunk_size(state, owner, id, run, first_chunk + i - 1) == chunk_rows
     invariant every at in 0..min(i * chunk_rows, rows.size) {
       saved.row(state, owner, id, run, first_chunk * chunk_rows + at) == rows[at]
     }
 
     (position, part) = (first_chunk + i, rows[i * chunk_rows..].first_items(chunk_rows))
-    if position > 0 and chunk_size(state, viewer, id, run, position - 1) != chunk_rows {
-      panic("a chunk follows a full one")
-    }
-
     if part.size < chunk_rows and state.chunks.has((owner, id, run, position + 1)) {
       panic("only a run's last chunk is short")
     }
