@@ -13,6 +13,9 @@
 5. A report stays with the plan revision that it was computed from, and never changes once it's finished.
 6. A report that was accepted gets finished, even if the server crashes.
 7. Nobody else can see or change my plans and reports.
+8. Each page has the best of the rows that I haven't had yet, in ranked order.
+9. A report fails only if it really has too many rows, and one that's ready has all of its rows.
+10. What I delete is gone from the disk in about a day.
 
 ## Other rules
 - A product and its negative are one product. It's shown with the signs that make its frequency positive, or at 0 Hz with its first coefficient positive.

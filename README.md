@@ -50,18 +50,44 @@ Frequencies are whole hertz, up to 3 THz. A plan has up to 1,000 transmitters an
 
 ## What's proved, and what isn't
 
-Proved:
-- A search that finishes lists each near miss exactly once for each receiver that it's near, and nothing else. No row is above the chosen order or beyond the margin, and each has the right frequency, width, offset and gap. src/definition.stet says what that means.
-- Each ranking is a total order on products and receivers, so no two rows tie.
-- Grouping and sorting the rows for storage loses and repeats none.
-- In either ranking, a page has exactly the rows that its cursor moves past, out of those that were read from storage for it.
-- A saved row can only be opened for its owner, or by the store's own rules. This trusts sign-in.
+The proofs cover calls that return, so they don't rule out a panic. They trust the store and sign-in.
 
-Checked on every change to the data: only its owner can change a plan or a report; a revision is never edited; a report keeps its revision and its settings; a finished report's rows never change; a plan is kept while it has reports.
+Proved about computing a report:
+- Putting an upload's channels in order of name loses none, and is refused just when two share a name.
+- A report's job loads that report's own revision and settings.
+- A search that finishes lists each near miss exactly once for each receiver that it's near, and nothing else. No row is above the chosen order or beyond the margin, and each has the right frequency, width, offset and gap. src/definition.stet says what that means.
+- A search fails only if the plan has over a million near misses.
+- Grouping and sorting the rows for storage loses and repeats none, and leaves each group in ranked order. Each ranking is a total order on products and receivers, so no two rows tie.
+- A batch of rows is saved at the place that it's given.
+
+That the job searches what it loaded, gives each batch the right place and records the right sizes is only tested.
+
+Proved about reading one, provided that the saved rows are those that were computed:
+- At the start, every near miss is unread. A page takes its rows from those that are unread, and leaves just the rest, so none is skipped or repeated, whichever rankings you use on the way.
+- A page is in ranked order, and no unread row ranks ahead of any on it. It has as many rows as you asked for unless it's the last, and the last leaves none unread.
+- A cursor's text reads back as the same place, and no text gives a place outside the report.
+- A report is read along with its own revision of the plan.
+
+These stop at `Ready.page` in src/rows.stet. That the routes pass it the request's cursor, ranking and limit, and the JSON, CSV and gzip that they make of its rows, are only tested.
+
+Proved of every route and job, and checked again on every change to the data:
+- Only its owner can add, edit or delete a plan or a report.
+- A revision is never edited, and is kept for as long as its plan is. A plan is kept while it has reports, so a report's revision is always there.
+- A report keeps its revision and its settings. Once it's finished, its outcome and its rows stay as they are until it's deleted.
+
+Proved about privacy:
+- A saved row can only be opened for its owner, or by the store's own rules.
+- Looking up a plan, a revision or a report by its id gives the same answer, or the same refusal, whatever plans, revisions and reports anyone else has. That leaves out lists, chunks of rows, writes and timing.
+
+Checked at run time:
+- A report is only marked ready once it has every row that its count promises. Each batch is tested for a gap, and each group's end before the report is marked. It's proved that those tests are enough, and that no route or job gets round them.
+- The limits of 100 reports and 10,000 revisions.
+
+That a report's revision is there, and that it has every row, are proved for data that began as an empty folder. Nothing goes back over what an earlier version saved.
 
 Only tested:
-- That a search fails just when it has too many rows, and the count of products that decides whether it's refused.
-- That rows come out in ranked order, whatever the order of the upload.
-- Saving rows and reading them back, a cursor's text, and the JSON, CSV and gzip that are sent. So paging through a whole report is tested from end to end, including on a million rows.
-- That an accepted report is finished despite crashes, power failures and a full disk.
-- That no route leaks one coordinator's data to another, and that deleted data is removed.
+- That a valid request is accepted, that a report of over a million rows fails, and the count of products that decides whether a report is refused.
+- Paging through a whole report and downloading it, from end to end, including on a million rows. Also that another report's cursor is refused, and that the order of an upload makes no difference.
+- That an accepted report is finished despite crashes, power failures and a full disk, including a crash between two batches of its rows.
+- That no route lets an outsider tell that a coordinator has a plan, a second revision or a report.
+- That a deleted plan's revisions and a deleted report's rows leave the disk, and that a download breaks off if its report is deleted.
