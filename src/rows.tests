@@ -1,6 +1,7 @@
 import gzip
 import server/scenarios { TestClient, kill, start }
 import ./main
+import ./plan { Channel }
 import ./product { Criteria }
 import ./samples { plan_of }
 import ./scenes { finished_report, gala, sign_up, upload }
@@ -159,5 +160,24 @@ test "a download has the same rows as the pages, and both can be compressed" {
       expect packed.header("content-encoding") == "gzip"
       expect gzip.decompress(packed.bytes(), 1 << 20, :gzip) == ann.get(path).bytes()
     }
+  })
+}
+
+test "a download tells two products apart when a name has a minus in it" {
+  scenarios.run(main.main, () => {
+    ann = sign_up("ann")
+    transmitters = [("A - B", 900), ("C", 400), ("A", 700), ("B - C", 200)]
+    plan = Plan {
+      ..plan_of([(1, 0)], [(500, 0)]),
+      transmitters: transmitters.map(((name, hz)) => Channel {
+        name,
+        centre_hz: hz,
+        bandwidth_hz: 0,
+      }),
+    }
+
+    id = finished_report(ann, upload(ann, plan), `{"max_order":2,"margin_hz":0}`).text_at("id")
+    sheet = cells_of(ann.get("/reports/{id}/rows.csv").body)
+    expect sheet.size == 3 and sheet[1] != sheet[2]
   })
 }
