@@ -200,8 +200,18 @@ fn formula(plan: Plan, terms: [Term]) -> Text {
   for term in terms.sorted_by(each => each.coefficient < 0) {
     if term.coefficient < 0 { text.add(" - ") } else if not text.is_empty() { text.add(" + ") }
     if term.coefficient.abs() > 1 { text.add("{term.coefficient.abs()}*") }
-    text.add(plan.transmitters[term.transmitter].name)
+    add_name(edit text, plan.transmitters[term.transmitter].name)
   }
 
   text
+}
+
+// Puts a name in quotes if part of it could be taken for a sign, a coefficient or such a quote.
+fn add_name(edit text: Text, name: Str) {
+  has_sign = (name.has('+') or name.has('-')) and name.words().any(word => word is "+" | "-")
+  if has_sign or name.has('*') or name.starts_with(`"`) {
+    text.add("\"{name.replace(`"`, `""`)}\"")
+  } else {
+    text.add(name)
+  }
 }
