@@ -33,8 +33,8 @@ def sign_up(name):
     token = call("POST", "/join", {"name": name, "password": "a long password"})["token"]
 
 
-def finished(report):
-    deadline = time.monotonic() + 300
+def finished(report, seconds=300):
+    deadline = time.monotonic() + seconds
     while report["status"] == "pending":
         assert time.monotonic() < deadline, "the report wasn't finished"
         time.sleep(0.1)

@@ -1,0 +1,65 @@
+#!/usr/bin/env python3
+"""Checks on the built server that work which nobody is waiting for holds up no one's report."""
+import contextlib, os, random, socket, tempfile, time
+
+import large
+from large import call, channel, finished, sign_up, start
+
+os.environ["STET_MEMORY"] = "2G"  # as README.md advises
+rng = random.Random(1)
+
+
+@contextlib.contextmanager
+def new_server():
+    with tempfile.TemporaryDirectory(dir=".") as folder:
+        os.environ["DATA"] = folder
+        large.token = ""
+        server = start()
+        try:
+            yield
+        finally:
+            server.kill()
+            server.wait()
+
+
+def ask(transmitter_count, max_order, margin_hz):
+    centres = [rng.randrange(470_000_000, 700_000_000) for _ in range(transmitter_count)]
+    transmitters = [channel(f"T{i}", centre_hz, 0) for i, centre_hz in enumerate(centres)]
+    plan = {"name": "Site", "transmitters": transmitters, "receivers": [channel("R", 600_000_000, 0)]}
+    path = f"/plans/{call('POST', '/plans', plan)['id']}/reports"
+    return call("POST", path, {"max_order": max_order, "margin_hz": margin_hz})
+
+
+def long_report():
+    """Returns the path of a report of 24,000 long rows, which no socket's buffers can hold."""
+    return f"/reports/{finished(ask(7, 7, 5_000_000_000))['id']}"
+
+
+def expect_large_report():
+    report = finished(ask(9, 15, 50_000_000), seconds=60)
+    assert report["row_count"] > 500_000, report
+
+
+def stall(path):
+    """Sends a request, and never reads its response."""
+    connection = socket.socket()
+    connection.setsockopt(socket.SOL_SOCKET, socket.SO_RCVBUF, 4096)
+    connection.connect(("127.0.0.1", int(os.environ["PORT"])))
+    headers = f"host: 127.0.0.1\r\nauthorization: Bearer {large.token}\r\n"
+    connection.sendall(f"GET {path} HTTP/1.1\r\n{headers}\r\n".encode())
+    time.sleep(0.01)  # The server would turn most of a burst away.
+    return connection
+
+
+def check_stalled_downloads():
+    with new_server(), contextlib.ExitStack() as stalled:
+        sign_up("ann")
+        path = f"{long_report()}/rows.csv"
+        for _ in range(400):
+            stalled.enter_context(stall(path))
+
+        sign_up("bob")
+        expect_large_report()
+
+
+check_stalled_downloads()
