@@ -51,15 +51,23 @@ def stall(path):
     return connection
 
 
-def check_stalled_downloads():
-    with new_server(), contextlib.ExitStack() as stalled:
-        sign_up("ann")
-        path = f"{long_report()}/rows.csv"
-        for _ in range(400):
-            stalled.enter_context(stall(path))
+def check_stalled_readers(coordinator_count):
+    """However 400 unread responses are shared out, there's memory left for a large report."""
+    with new_server():
+        reports = []
+        for i in range(coordinator_count):
+            sign_up(f"ann{i}")
+            reports.append((long_report(), large.token))
 
-        sign_up("bob")
-        expect_large_report()
+        for turn, rows in enumerate(["rows.csv", "rows?limit=5000"]):
+            with contextlib.ExitStack() as stalled:
+                for i in range(400):
+                    report, large.token = reports[i % coordinator_count]
+                    stalled.enter_context(stall(f"{report}/{rows}"))
+
+                sign_up(f"bob{turn}")
+                expect_large_report()
 
 
-check_stalled_downloads()
+check_stalled_readers(1)
+check_stalled_readers(40)
