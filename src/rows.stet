@@ -5,6 +5,7 @@ import json { Json }
 import server/compression
 import server/http { Request, SignedIn }
 import server/sheets
+import server/slots
 import server/verbs { Verbs }
 import ./access { Viewer }
 import ./paging { Cursor, Page, has_sizes }
@@ -143,19 +144,38 @@ fn row_reply(plan: Plan, row: NearMiss) -> RowReply {
 data WantedDownload is http.Query { sort: Ranking = :closeness }
 
 const download_batch = 5_000
+const downloads_per_owner = 4
 
 const columns: List<Text> = [
   "revision", "receiver", "product", "order", "frequency_hz", "width_hz", "offset_hz", "gap_hz",
 ]
 
-// Each batch is a new read, so a slow client holds nothing open in the store. If the report is
-// deleted meanwhile, the response breaks off without its end marker.
+// A download holds a batch of rows for as long as its client takes, which is far more memory than
+// the server's own limit on streams allows for. So a coordinator's downloads take turns.
 fn download(
   caller: SignedIn<Text>,
   edit out: http.Stream,
   request: Request,
   id: Str,
   wanted: WantedDownload,
+) {
+  sent = slots.run_when_free("downloads of {caller.id}", () => downloads_per_owner, 10m, () => {
+    send_sheet(caller, edit out, request, id, wanted.sort)
+  })
+
+  if sent is none {
+    fail error.new(429, "Wait for your other downloads to end.", code: "too_many_downloads")
+  }
+}
+
+// Each batch is a new read, so a slow client holds nothing open in the store. If the report is
+// deleted meanwhile, the response breaks off without its end marker.
+fn send_sheet(
+  caller: SignedIn<Text>,
+  edit out: http.Stream,
+  request: Request,
+  id: Str,
+  sort: Ranking,
 ) {
   report = database.read(request, state => ready_report(state, access.viewer_for(caller), id))
   head = http.bytes(200, sheets.content_type, [])
@@ -172,13 +192,18 @@ fn download(
       page = database.read(request, state => {
         viewer = access.viewer_for(caller)
         _ = access.report(state, viewer, id)  // This fails if it has been deleted.
-        report.page(state, viewer, cursor, wanted.sort, download_batch)
+        report.page(state, viewer, cursor, sort, download_batch)
       })
 
-      for row in page.rows { write_row(edit sheet, report, row) }
-      add(sheet.take_text())
+      for row in page.rows {
+        write_row(edit sheet, report, row)
+        if sheet.pending_bytes() >= 1 << 16 { add(sheet.take_text()) }
+      }
+
       cursor = page.next else break
     }
+
+    add(sheet.take_text())
   })
 }
 

@@ -1,9 +1,9 @@
 #!/usr/bin/env python3
 """Checks on the built server that work which nobody is waiting for holds up no one's report."""
-import contextlib, os, random, socket, tempfile, time
+import concurrent.futures, contextlib, os, random, socket, tempfile, time
 
 import large
-from large import call, channel, finished, sign_up, start
+from large import call, channel, fetch, finished, sign_up, start
 
 os.environ["STET_MEMORY"] = "2G"  # as README.md advises
 rng = random.Random(1)
@@ -69,5 +69,26 @@ def check_stalled_readers(coordinator_count):
                 expect_large_report()
 
 
+def check_turns():
+    """Four downloads make their owner's others wait, but nobody else's, and none is refused."""
+    with new_server(), concurrent.futures.ThreadPoolExecutor(20) as pool:
+        sign_up("bob")
+        bobs, bob = f"{long_report()}/rows.csv", large.token
+        sign_up("ann")
+        anns = f"{long_report()}/rows.csv"
+        whole = fetch("GET", anns)
+        with contextlib.ExitStack() as stalled:
+            for _ in range(4):
+                assert stalled.enter_context(stall(anns)).recv(12) == b"HTTP/1.1 200"
+
+            waiting = [pool.submit(fetch, "GET", anns) for _ in range(20)]
+            assert not concurrent.futures.wait(waiting, timeout=2).done
+            large.token = bob
+            assert fetch("GET", bobs)
+
+        assert all(download.result() == whole for download in waiting)
+
+
+check_turns()
 check_stalled_readers(1)
 check_stalled_readers(40)
