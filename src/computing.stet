@@ -187,6 +187,12 @@ fn save_rows(
 fn finish(edit state: State, edit tx: Tx, operator: Operator, key: ReportKey, outcome: Outcome?) {
   ReportKey { owner, id } = key
   var report = resume(state, edit tx, operator, key) else return
+
+  // Returning here would remove the job, and leave the report pending for good.
+  if outcome is none {
+    panic("a job only stops early if its report is no longer pending")
+  }
+
   if outcome is some(:ready(run_sizes))
       and not runs.are_whole(
         state,
