@@ -89,6 +89,30 @@ def check_turns():
         assert all(download.result() == whole for download in waiting)
 
 
+def ask_for_long_searches():
+    """Each tries almost a billion products, which takes far longer than `expect_prompt` allows."""
+    reports = [ask(13, 13, 0) for _ in range(2)]
+    time.sleep(0.5)  # for their jobs to start
+    return reports
+
+
+def expect_prompt(report):
+    assert finished(report, seconds=5)["status"] == "ready"
+
+
+def delete(reports):
+    for report in reports:
+        fetch("DELETE", f"/reports/{report['id']}")
+
+
+def check_deleted_searches():
+    with new_server():
+        sign_up("ann")
+        delete(ask_for_long_searches())
+        expect_prompt(ask(2, 3, 0))
+
+
+check_deleted_searches()
 check_turns()
 check_stalled_readers(1)
 check_stalled_readers(40)
