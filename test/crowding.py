@@ -112,7 +112,38 @@ def check_deleted_searches():
         expect_prompt(ask(2, 3, 0))
 
 
+def check_workers_are_freed(remove):
+    """Ann's and Bob's searches take every worker, and one is left waiting, until they're removed."""
+    with new_server():
+        asked = []
+        for name in ["ann", "bob"]:
+            sign_up(name)
+            asked.append((ask_for_long_searches(), large.token))
+
+        sign_up("cat")
+        needs_worker, cat = ask(300, 2, 0), large.token
+        for reports, large.token in asked:
+            remove(reports)
+
+        large.token = cat
+        expect_prompt(needs_worker)
+
+
+def check_deleted_while_waiting():
+    """Cat's reports never get a worker, since Ann's and Bob's are still wanted."""
+    with new_server():
+        for name in ["ann", "bob", "cat"]:
+            sign_up(name)
+            reports = ask_for_long_searches()
+
+        delete(reports)
+        expect_prompt(ask(2, 3, 0))
+
+
 check_deleted_searches()
+check_workers_are_freed(delete)
+check_workers_are_freed(lambda _: fetch("DELETE", "/me"))
+check_deleted_while_waiting()
 check_turns()
 check_stalled_readers(1)
 check_stalled_readers(40)
