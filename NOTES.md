@@ -24,6 +24,7 @@
 - A plan's channels are kept in order of name. No two transmitters may share a name, and nor may two receivers. A name has 1 to 100 bytes of printable text. A bandwidth may be 0.
 - Every `PUT` adds a revision, even if nothing has changed.
 - A report's rows get 409 while it's pending or if it failed. A cursor never expires, and gets 400 from any other report.
+- Deleting a pending report stops its search within about a second.
 - A coordinator has four downloads sent at a time. Others wait their turn, and get 429 after ten minutes.
 - If a report is deleted during its download, the download breaks off.
 - In a CSV, a product is written as `2*A + C - B`. A transmitter's name is in double quotes there, with its own doubled, if it has a `*` or a lone `+` or `-`, or begins with a quote: `2*"Vocal - Lead" - B`. A cell that a spreadsheet would run or change has a `'` before it.

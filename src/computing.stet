@@ -76,10 +76,12 @@ pub fn add_workers(edit router: http.Router<Text>) {
   })
 
   database.background(edit router, operator => {
-    tasks.each_index(
-      large_workers,
-      _ => work_queue.worker(LargeReports, work => compute(operator, work)),
-    )
+    tasks.each_index(large_workers, _ => {
+      work_queue.worker(
+        LargeReports,
+        work => until_deleted(work.key, () => compute(operator, work)),
+      )
+    })
   })
 }
 
@@ -87,8 +89,21 @@ pub fn add_workers(edit router: http.Router<Text>) {
 fn run_job(operator: Operator, key: ReportKey) -> Outcome? {
   work = try database.change(rules.no_caller(), (state, tx) => load(state, edit tx, operator, key))
   if is_small(work.plan, work.criteria) { return compute(operator, work) }
-  work_queue.call(LargeReports, work)
+  until_deleted(key, () => work_queue.call(LargeReports, work))
 }
+
+// Cancels `run` and returns none if the report is deleted meanwhile. A search can take a minute,
+// and a worker carries on when its job stops waiting, so each of the two has to watch for that.
+fn until_deleted(key: ReportKey, run: fn() -> Outcome? fails error.Error) -> Outcome? {
+  tasks.cancel_when(run, () => {
+    while is_kept(key) and tasks.sleep(250ms) is :woke {}
+  }) catch e {
+    if is_kept(key) { fail e }
+    none
+  }
+}
+
+fn is_kept(key: ReportKey) -> Bool { database.state().reports.has((key.owner, key.id)) }
 
 // Whether the report would be small even if every product were near every receiver.
 fn is_small(plan: Plan, criteria: Criteria) -> Bool {
