@@ -91,3 +91,5 @@ Only tested:
 - That an accepted report is finished despite crashes, power failures and a full disk, including a crash between two batches of its rows.
 - That no route lets an outsider tell that a coordinator has a plan, a second revision or a report.
 - That a deleted plan's revisions and a deleted report's rows leave the disk, and that a download breaks off if its report is deleted.
+- That a CSV row's receiver and product can be read back, whatever the names are.
+- That downloads and pages which nobody reads leave enough memory for a large report, with up to 40 coordinators holding them open, and that a deleted report's search holds up no other.
