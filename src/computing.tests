@@ -19,6 +19,7 @@ test "several coordinators' large reports share the workers, and each is finishe
   scenarios.run(main.main, () => {
     clients = ["ann", "bob", "cat"].map(name => sign_up(name))
     paths = clients.map(client => "/plans/{upload(client, wide)}/reports")
+    since = scenarios.checkpoint()
     simulate(only: [], () => {
       tasks.each_index(9, i => {
         expect clients[i % 3].post(paths[i % 3], second_order).status() == 202
@@ -27,10 +28,14 @@ test "several coordinators' large reports share the workers, and each is finishe
       wait(1s)
     })
 
+    // The simulation may resume each step late, so the last of them can still be running.
     for i, client in clients {
+      expect becomes_true(10s, () => not client.get(paths[i]).contains("pending"))
       reports = client.get(paths[i])
       for n in 0..3 { expect reports.int_at("reports.{n}.row_count") == 1 }
     }
+
+    expect not since.was_logged("will be retried")
   })
 }
 
