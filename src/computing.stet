@@ -107,7 +107,7 @@ fn is_kept(key: ReportKey) -> Bool { database.state().reports.has((key.owner, ke
 
 // Whether the report would be small even if every product were near every receiver.
 fn is_small(plan: Plan, criteria: Criteria) -> Bool {
-  count_products(plan.transmitters.size, criteria.max_order) is some(products)
+  count_products(plan.transmitters.size, criteria) is some(products)
     and products <= max_small_rows / plan.receivers.size
 }
 

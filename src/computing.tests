@@ -58,7 +58,8 @@ test "whatever fails, a large report that was accepted is finished" with scenari
   })
 }
 
-expect count_products(101, 2) is some(rows) and rows > chunk_rows * chunks_per_change
+expect count_products(101, Criteria { max_order: 2, margin_hz: 0 }) is some(rows)
+  and rows > chunk_rows * chunks_per_change
 
 fn expect_every_row(client: TestClient, id: Str) {
   expect becomes_true(2m, () => client.get("/reports/{id}").text_at("status") == "ready")

@@ -37,13 +37,22 @@ pub spec fn is_gap(frequency: Int, width: Int, receiver: Channel, gap: Int) -> B
     and (gap == 0 or not is_within(frequency, width, receiver, gap - 1))
 }
 
+// Whether the coordinator's limits on order and contributors allow this product.
+pub spec fn is_allowed(criteria: Criteria, terms: [Term]) -> Bool {
+  order_of(terms) <= criteria.max_order
+    and if criteria.max_order_by_contributors is some(limits) {
+      1 <= terms.size <= limits.size and order_of(terms) <= limits[terms.size - 1]
+    }
+}
+
 // Whether `row` belongs in the report, with every one of its numbers right.
 pub spec fn is_near_miss(plan: Plan, criteria: Criteria, row: NearMiss) -> Bool {
   is_product(plan, row.terms)
     and row.order == order_of(row.terms)
     and row.frequency_hz == frequency_of(plan, row.terms)
     and row.width_hz == width_of(plan, row.terms)
-    and 2 <= row.order <= criteria.max_order
+    and row.order >= 2
+    and is_allowed(criteria, row.terms)
     and (row.frequency_hz > 0
       or (row.frequency_hz == 0 and row.terms.size > 0 and row.terms[0].coefficient > 0))
     and plan.receivers.get(row.receiver) is some(receiver)

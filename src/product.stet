@@ -6,8 +6,34 @@ pub const lowest_order = 2
 pub const highest_order = 15
 pub type Order = Int where lowest_order <= it <= highest_order
 
+// The highest order for a product of one transmitter, then for one of two, and so on. A product may
+// have no more contributors than there are limits.
+pub type OrderLimits = List<Order>
+  where 1 <= it.size <= highest_order and never_rises(it),
+    "must have 1 to 15 orders, with none above the one before it"
+
+fn never_rises(orders: [Order]) -> Bool {
+  every later in 0..orders.size {
+    every earlier in 0..later { orders[later] <= orders[earlier] }
+  }
+}
+
+pub fn are_within(limits: OrderLimits?, max_order: Order) -> Bool {
+  (limits else return true)[0] <= max_order
+}
+
 // What a coordinator chooses for one report.
-pub data Criteria { max_order: Order, margin_hz: Hertz }
+pub data Criteria {
+  max_order: Order,
+  margin_hz: Hertz,
+  max_order_by_contributors: OrderLimits? = none,
+} where are_within(max_order_by_contributors, max_order)
+
+// Returns the highest order for a product of this many transmitters, or 0 if there may be none.
+pub fn Criteria.max_order_for(self, contributors: Int) -> Int {
+  limits = @max_order_by_contributors else return @max_order
+  limits.get(contributors - 1) else 0
+}
 
 // One contributor to a product: a transmitter's position in the plan, and its k.
 pub data Term { transmitter: Size, coefficient: Int }
@@ -34,25 +60,27 @@ pub fn gap_hz(frequency_hz: Int, width_hz: Int, receiver: Channel) -> Int {
   max((frequency_hz - receiver.centre_hz).abs() - reach, 0)
 }
 
-// Returns how many products of `transmitters` transmitters have an order from 2 to `max_order`, or
-// none if that doesn't fit in an Int.
-pub fn count_products(transmitters: Size, max_order: Order) -> Int? {
-  // ways[n] is how many choices of coefficients have order n, for the transmitters so far.
-  var ways = List.filled(max_order + 1, 0)
-  ways[0] = 1
-  for _ in 0..transmitters {
-    for order in reverse 1..=max_order {
-      for rest in 0..order {
-        // The new transmitter makes up the difference, with either sign.
-        ways[order] = try ways[order].checked_add(try ways[rest].checked_mul(2))
-      }
-    }
-  }
+// Returns how many products of `transmitters` transmitters the criteria allow, or none if that
+// doesn't fit in an Int.
+pub fn count_products(transmitters: Size, criteria: Criteria) -> Int? {
+  var total = -transmitters  // The loop counts each carrier, whose order is 1.
+  for contributors in 1..=transmitters {
+    max_order = criteria.max_order_for(contributors)
+    if max_order < contributors { break }
 
-  var total = 0
-  for count in ways[lowest_order..] {
-    total = try total.checked_add(count / 2)  // A product and its negative are one.
+    groups = try choose(transmitters, contributors)
+    sizes = try choose(max_order, contributors)  // of the coefficients, adding up to at most that
+    signs = Int(2).pow(contributors - 1)         // A product and its negative are one.
+    total = try total.checked_add(try groups.checked_mul(sizes * signs))
   }
 
   total
+}
+
+// Returns the binomial coefficient, or none if `k` times that doesn't fit in an Int.
+fn choose(n: Int, k: Int) -> Int? {
+  var ways = 1
+  for i in 1..=k { ways = (try ways.checked_mul(n - k + i)) / i }
+
+  ways
 }

@@ -7,7 +7,7 @@ import server/verbs { Verbs }
 import ./access { Viewer }
 import ./computing { max_products, max_rows }
 import ./plan { Hertz }
-import ./product { Criteria, Order, count_products }
+import ./product { Criteria, Order, OrderLimits, are_within, count_products }
 import ./runs
 import ./state { Report, State, database }
 
@@ -19,7 +19,23 @@ pub fn add_routes(edit router: http.Router<Text>) {
 }
 
 // Without a revision, it's for the plan's latest.
-data NewReport is Json { max_order: Order, margin_hz: Hertz, revision: Int? }
+data NewReport is Json {
+  max_order: Order,
+  max_order_by_contributors: OrderLimits?,
+  margin_hz: Hertz,
+  revision: Int?,
+}
+
+fn NewReport.to_criteria(self) -> Criteria {
+  NewReport { max_order, max_order_by_contributors, margin_hz, revision: _ } = self
+  criteria = if are_within(max_order_by_contributors, max_order) {
+    some(Criteria { max_order, margin_hz, max_order_by_contributors })
+  } else {
+    none
+  }
+
+  error.check_field("max_order_by_contributors", criteria, "has an order above max_order")
+}
 
 type Status = pending | ready | failed
 
@@ -29,6 +45,7 @@ data ReportReply is Json {
   revision: Int,
   is_outdated: Bool,  // whether the plan has a later revision
   max_order: Int,
+  max_order_by_contributors: OrderLimits?,
   margin_hz: Int,
   requested_at: Moment,
   status: Status,
@@ -39,12 +56,12 @@ data ReportReply is Json {
 data ReportList is Json { reports: List<ReportReply> }
 
 fn create(caller: SignedIn<Text>, request: Request, id: Str, new: NewReport) -> Response {
+  criteria = new.to_criteria()
   database.write(request, caller, (state, tx) => {
     viewer = access.writer_for(tx)
     revision = new.revision else access.plan_head(state, viewer, id).revision
-    check_size(access.revision(state, viewer, id, revision).transmitters.size, new.max_order)
+    check_size(access.revision(state, viewer, id, revision).transmitters.size, criteria)
 
-    criteria = Criteria { max_order: new.max_order, margin_hz: new.margin_hz }
     report = Report { plan_id: id, revision, criteria, requested_at: tx.now, outcome: none }
     report_id = tx.new_id()
     runs.expect_none(state, viewer, report_id)
@@ -54,8 +71,8 @@ fn create(caller: SignedIn<Text>, request: Request, id: Str, new: NewReport) -> 
   })
 }
 
-fn check_size(transmitters: Size, max_order: Order) {
-  if count_products(transmitters, max_order) is some(count) and count <= max_products { return }
+fn check_size(transmitters: Size, criteria: Criteria) {
+  if count_products(transmitters, criteria) is some(count) and count <= max_products { return }
   fail error.new(
     422,
     "That's over {max_products} products. Choose a lower order, or fewer transmitters.",
@@ -100,6 +117,7 @@ fn reply_for(state: State, viewer: Viewer, id: Str, report: Report) -> ReportRep
     revision: report.revision,
     is_outdated: report.revision < access.plan_head(state, viewer, report.plan_id).revision,
     max_order: report.criteria.max_order,
+    max_order_by_contributors: report.criteria.max_order_by_contributors,
     margin_hz: report.criteria.margin_hz,
     requested_at: report.requested_at,
     status: :pending,

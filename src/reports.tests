@@ -1,7 +1,10 @@
 import tasks
 import server/scenarios { wait }
 import ./main
-import ./scenes { finished_report, gala, sign_up, upload }
+import ./scenes {
+  finished_report, forty, forty_criteria, gala, concert, concert_criteria, concert_rows, sign_up,
+  upload,
+}
 import ./samples { plan_of }
 
 with scenarios
@@ -46,6 +49,64 @@ test "a report that can't be computed is refused" {
     }
 
     expect ann.get(path).int_at("reports.size") == 0
+  })
+}
+
+test "a report has just the mixes that were chosen, and shows the choice" {
+  cases: List<(Text, List<Int>)> = [
+    ("[5,5,3]", [1, 2, 3, 4, 5]),
+    ("[5,5]", [2, 3, 4, 5]),
+    ("[3,3]", [3, 4]),
+    ("[5]", []),
+    ("[5,5,5]", [1, 2, 3, 4, 5, 6]),
+    (json.encode(List.filled(15, 5)), [1, 2, 3, 4, 5, 6]),
+  ]
+  scenarios.run(main.main, () => {
+    ann = sign_up("ann")
+    plan_id = ann.post("/plans", concert).text_at("id")
+    for i, (limits, rows) in cases {
+      report = finished_report(ann, plan_id, concert_criteria(limits))
+      expect report.json_at("max_order_by_contributors") == limits
+      expect ann.get("/plans/{plan_id}/reports").json_at("reports.{i}") == report.body
+      expect concert_rows(ann.get("/reports/{report.text_at("id")}/rows")) == rows
+    }
+
+    accepted = ann.post("/plans/{plan_id}/reports", concert_criteria("[5,4]"))
+    expect accepted.json_at("max_order_by_contributors") == "[5,4]"
+
+    for criteria in [`{"max_order":5,"margin_hz":400000}`, concert_criteria("null")] {
+      report = finished_report(ann, plan_id, criteria)
+      expect not report.contains("max_order_by_contributors")
+      expect concert_rows(ann.get("/reports/{report.text_at("id")}/rows")) == [1, 2, 3, 4, 5, 6]
+    }
+  })
+}
+
+test "any other list of orders is refused, and makes no report" {
+  scenarios.run(main.main, () => {
+    ann = sign_up("ann")
+    path = "/plans/{ann.post("/plans", concert).text_at("id")}/reports"
+    sixteen = json.encode(List.filled(16, 5))
+    for limits in ["[]", "[3,5]", "[5,3,4]", "[6,5]", "[5,1]", sixteen, "[4.5]", `["5"]`, "5"] {
+      refusal = ann.post(path, concert_criteria(limits))
+      expect refusal.status() == 400 and refusal.contains("max_order_by_contributors")
+    }
+
+    expect ann.get(path).int_at("reports.size") == 0
+  })
+}
+
+test "products that are left out count towards neither limit" {
+  scenarios.run(main.main, () => {
+    ann = sign_up("ann")
+    expect finished_report(ann, upload(ann, forty), forty_criteria).int_at("row_count") == 55_280
+
+    // test/large.py has the plan of 720, which is accepted.
+    path = "/plans/{upload(ann, plan_of(List.filled(721, (500, 0)), [(1, 0)]))}/reports"
+    expect ann.post(path, concert_criteria("[5,5,4]")).status() == 422
+    expect ann.post(path, `{"max_order":15,"margin_hz":0,"max_order_by_contributors":[15]}`)
+        .status()
+      == 202
   })
 }
 

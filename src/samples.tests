@@ -1,5 +1,6 @@
 // Plans for tests.
 import ./plan { Channel, Channels, Plan }
+import ./product { Criteria, Order, OrderLimits }
 
 // Makes a plan from each channel's centre and bandwidth.
 pub fn plan_of(transmitters: [(Int, Int)], receivers: [(Int, Int)]) -> Plan {
@@ -25,4 +26,18 @@ pub fn SmallPlan.plan(self) -> Plan {
     @transmitters.map(((centre, width)) => (Int(centre), Int(width))),
     @receivers.map(((centre, width)) => (Int(centre), Int(width))),
   )
+}
+
+type SmallOrders = List<SmallOrder> where it.size <= 5
+
+// If `orders` is empty, there's no limit on contributors.
+pub data SmallCriteria { max_order: SmallOrder, orders: SmallOrders, margin_hz: SmallWidth }
+
+pub fn SmallCriteria.criteria(self) -> Criteria {
+  orders = @orders.map(order => Order(min(order, @max_order))).sorted().reversed()
+  Criteria {
+    max_order: @max_order,
+    margin_hz: @margin_hz,
+    max_order_by_contributors: OrderLimits.of(orders),
+  }
 }

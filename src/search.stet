@@ -1,8 +1,8 @@
-// Finds a plan's near misses, by trying every product up to the chosen order.
+// Finds a plan's near misses, by trying every product that the chosen limits allow.
 import ./coverage { Band, Coverage }
 import ./definition {
-  are_different_near_misses, frequency_of, has_more_near_misses_than, is_near_miss, is_product,
-  is_within, order_of, times_listed, width_of,
+  are_different_near_misses, frequency_of, has_more_near_misses_than, is_allowed, is_near_miss,
+  is_product, is_within, order_of, times_listed, width_of,
 }
 import ./plan { Channel, Hertz, Plan }
 import ./product { Criteria, NearMiss, Term, gap_hz, lowest_order }
@@ -21,7 +21,11 @@ pub fn near_misses(plan: Plan, criteria: Criteria, max_rows: Size) -> List<NearM
   // Whatever counts as a near miss, no row breaks the limits that the coordinator chose.
   claim if succeeds {
     every row in result {
-      order_of(row.terms) <= criteria.max_order and row.gap_hz <= criteria.margin_hz
+      order_of(row.terms) <= criteria.max_order
+        and row.gap_hz <= criteria.margin_hz
+        and if criteria.max_order_by_contributors is some(limits) {
+          row.terms.size <= limits.size and order_of(row.terms) <= limits[row.terms.size - 1]
+        }
     }
   }
 
@@ -61,6 +65,7 @@ spec fn Search.has_totals(self, terms: [Term], totals: Totals) -> Bool {
   is_product(@plan, terms)
     and totals.order == order_of(terms)
     and 0 <= totals.order <= @criteria.max_order
+    and (terms.size == 0 or is_allowed(@criteria, terms))
     and totals.frequency_hz == frequency_of(@plan, terms)
     and totals.width_hz == width_of(@plan, terms)
 }
@@ -89,7 +94,7 @@ proof fn Search.next_term_is_tried(self, start: [Term], row: NearMiss) {
       and begins_with(row.terms, start)
       and row.terms.size > start.size {
     next = row.terms[start.size]
-    1 <= next.coefficient.abs() <= @criteria.max_order - order_of(start)
+    1 <= next.coefficient.abs() <= @criteria.max_order_for(start.size + 1) - order_of(start)
       and next.transmitter < @plan.transmitters.size
       and (start.size == 0 or start[start.size - 1].transmitter < next.transmitter)
   }
@@ -125,7 +130,8 @@ fn Search.visit(self, edit terms: List<Term>, totals: Totals, edit found: List<N
     @check_receivers(terms, totals, edit found)
   }
 
-  spare = @criteria.max_order - totals.order
+  // The limits never rise, so a product that they leave out has no longer one that they allow.
+  spare = @criteria.max_order_for(terms.size + 1) - totals.order
   first = if terms.last() is some(last) { last.transmitter + 1 } else { 0 }
   prove every row: NearMiss {
     if is_near_miss(@plan, @criteria, row)
@@ -138,7 +144,7 @@ fn Search.visit(self, edit terms: List<Term>, totals: Totals, edit found: List<N
     @next_term_is_tried(terms, row)
   }
 
-  if spare == 0 { return }
+  if spare <= 0 { return }
 
   for transmitter in first..@plan.transmitters.size {
     invariant terms == old terms

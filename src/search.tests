@@ -1,5 +1,5 @@
 import ./product { count_products }
-import ./samples { SmallOrder, SmallPlan, SmallWidth, plan_of }
+import ./samples { SmallCriteria, SmallPlan, plan_of }
 
 test "two microphones mix next to a receiver" {
   plan = plan_of([(500_000, 200), (500_400, 100)], [(500_000, 100)])
@@ -31,13 +31,20 @@ test "the largest numbers don't overflow" {
   expect found.any(row => row.width_hz == 15 * top)
 }
 
+// Trying each product of order 15 would never end.
+test "products that are left out take no time" {
+  plan = plan_of(List.filled(1_000, (100, 0)), [(1_500, 0)])
+  criteria = Criteria { max_order: 15, margin_hz: 0, max_order_by_contributors: [15] }
+  expect near_misses(plan, criteria, 1_000).size == 1_000
+}
+
 test "with a wide enough margin, every product is listed" (
   small: SmallPlan,
-  max_order: SmallOrder,
+  chosen: SmallCriteria,
 ) {
-  plan = small.plan()
-  found = near_misses(plan, Criteria { max_order, margin_hz: 1_000 }, 10_000)
-  products = count_products(plan.transmitters.size, max_order) else panic("it's a small plan")
+  (plan, criteria) = (small.plan(), Criteria { ..chosen.criteria(), margin_hz: 1_000 })
+  found = near_misses(plan, criteria, 10_000)
+  products = count_products(plan.transmitters.size, criteria) else panic("it's a small plan")
   expect found.size == products * plan.receivers.size
 }
 
@@ -50,6 +57,10 @@ fn model(plan: Plan, criteria: Criteria) -> List<(List<Int>, Int, Int, Int)> {
     var ks =
       List.filled_by(plan.transmitters.size, i => code / base.pow(i) % base - criteria.max_order)
     if not (2 <= ks.sum(k => k.abs()) <= criteria.max_order) { continue }
+    if criteria.max_order_by_contributors is some(limits) {
+      limit = limits.get(ks.count(k => k != 0) - 1) else continue
+      if ks.sum(k => k.abs()) > limit { continue }
+    }
 
     var frequency = 0, width = 0
     for i, channel in plan.transmitters {
@@ -72,12 +83,8 @@ fn model(plan: Plan, criteria: Criteria) -> List<(List<Int>, Int, Int, Int)> {
   rows.keys().sorted()
 }
 
-test "the search agrees with a slow model" (
-  small: SmallPlan,
-  max_order: SmallOrder,
-  margin_hz: SmallWidth,
-) {
-  (plan, criteria) = (small.plan(), Criteria { max_order, margin_hz })
+test "the search agrees with a slow model" (small: SmallPlan, chosen: SmallCriteria) {
+  (plan, criteria) = (small.plan(), chosen.criteria())
   expected = model(plan, criteria)
   found = near_misses(plan, criteria, expected.size).map(row => {
     var ks = List.filled(plan.transmitters.size, 0)

@@ -106,6 +106,22 @@ def check_deletion_during_download(report):
             pass
 
 
+def check_chosen_mixes():
+    """Products that are left out count towards neither the billion nor the million."""
+    def reports_of(count):
+        spaced = [channel(f"T{i}-", 500_000_000 + 1000 * i, 0) for i in range(count)]
+        upload = {"name": "Show", "transmitters": spaced, "receivers": [channel("R", 500_000_000, 0)]}
+        return f"/plans/{call('POST', '/plans', upload)['id']}/reports"
+
+    forty, criteria = reports_of(40), {"max_order": 5, "margin_hz": 3_000_000_000}
+    check_failed(finished(call("POST", forty, criteria)))
+    chosen = finished(call("POST", forty, criteria | {"max_order_by_contributors": [5, 5, 3]}))
+    assert chosen["row_count"] == 55_280
+
+    criteria = {"max_order": 5, "margin_hz": 0, "max_order_by_contributors": [5, 5, 4]}
+    fetch("DELETE", f"/reports/{call('POST', reports_of(720), criteria)['id']}")
+
+
 def main():
     server = start()
     try:
@@ -125,6 +141,7 @@ def main():
         check_pages(full)
         check_download(full)
         check_deletion_during_download(full)
+        check_chosen_mixes()
     finally:
         server.kill()
         server.wait()
