@@ -1,5 +1,6 @@
 // What a report has to list, in SPEC.md's terms. Only claims use this. It shares no code with the
 // search, so that one slip can't change both.
+import ./filter { Filter }
 import ./plan { Channel, Plan }
 import ./product { Criteria, NearMiss, Term }
 import ./ranking { Ranking }
@@ -59,6 +60,20 @@ pub spec fn is_near_miss(plan: Plan, criteria: Criteria, row: NearMiss) -> Bool 
     and is_within(row.frequency_hz, row.width_hz, receiver, criteria.margin_hz)
     and is_gap(row.frequency_hz, row.width_hz, receiver, row.gap_hz)
     and row.offset_hz == row.frequency_hz - receiver.centre_hz
+}
+
+// Whether `row` lands near the filter's receiver, and its transmitter contributes to it.
+pub spec fn is_wanted(filter: Filter, row: NearMiss) -> Bool {
+  (filter.receiver is none or filter.receiver == some(row.receiver))
+    and if filter.transmitter is some(transmitter) { contributes(transmitter, row) }
+}
+
+pub spec fn contributes(transmitter: Int, row: NearMiss) -> Bool {
+  any term in row.terms { term.transmitter == transmitter }
+}
+
+pub spec fn wanted_rows(filter: Filter, rows: [NearMiss]) -> [NearMiss] {
+  rows.filter(row => is_wanted(filter, row))
 }
 
 pub spec fn times_listed(rows: [NearMiss], row: NearMiss) -> Int { rows.count(each => each == row) }

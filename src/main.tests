@@ -14,6 +14,7 @@ fn set_up_customer(name: Str) -> Customer {
   report = finished_report(owner, plan_id, `{"max_order":3,"margin_hz":500000}`)
   rows = "/reports/{report.text_at("id")}/rows"
   expect owner.get("{rows}?cursor={owner.get("{rows}?limit=1").text_at("next")}").status() == 200
+  expect owner.get("{rows}?receiver={name}&transmitter=A").status() == 200
   Customer { people: [owner], leavers: [(spare, spare.new_request("POST", "/logout", ""))] }
 }
 
@@ -70,6 +71,9 @@ test "nobody else can tell that Ann has a report" with scenarios {
     // A cursor's refusal could give away the size of a run.
     id = report.text_at("id")
     worlds.also_get(["{id}.0.1", "{id}.0.999"].map(cursor => "/reports/{id}/rows?cursor={cursor}"))
+
+    // And a name's refusal could give away which channels there are.
+    worlds.also_get(["Desk", "Stage"].map(name => "/reports/{id}/rows?receiver={name}"))
   })
 }
 

@@ -11,17 +11,16 @@ import ./ranking { Merged, Ranking, are_ahead_of_rest, are_ranked, is_split_by_o
 // How many of each run's rows have been read.
 pub data Cursor { positions: List<Size> }
 
-spec fn Cursor.is_spelled(self, text: [u8], report_id: [u8]) -> Bool {
-  text.starts_with(report_id + ".")
-    and text[report_id.size + 1..].parts('.')
-      == @positions.map(position => signed_decimal(position))
+spec fn Cursor.is_spelled(self, text: [u8], scope: [u8]) -> Bool {
+  text.starts_with(scope + ".")
+    and text[scope.size + 1..].parts('.') == @positions.map(position => signed_decimal(position))
 }
 
-// The text names its report, so that it can't skip rows in another one.
-pub fn Cursor.to_text(self, report_id: Str) -> Text {
-  claim if @positions.size > 0 { @is_spelled(result, report_id) }
+// `scope` names the report and its filter, so that the text can't skip rows under any other.
+pub fn Cursor.to_text(self, scope: Str) -> Text {
+  claim if @positions.size > 0 { @is_spelled(result, scope) }
 
-  "{report_id}.{@positions.map(position => "{position}").join(".")}"
+  "{scope}.{@positions.map(position => "{position}").join(".")}"
 }
 
 // Whether this is a place in a report whose runs have these sizes.
@@ -36,18 +35,18 @@ pub fn Cursor.start(run_sizes: [Size]) -> Cursor {
   Cursor { positions: run_sizes.map(_ => Size(0)) }
 }
 
-// Returns none unless `text` is a place in this report. An empty text is its start.
-pub fn Cursor.parse(text: Str, report_id: Str, run_sizes: [Size]) -> Cursor? {
+// Returns none unless `text` is a place in this scope. An empty text is its start.
+pub fn Cursor.parse(text: Str, scope: Str, run_sizes: [Size]) -> Cursor? {
   claim if result is some(cursor) { cursor.fits(run_sizes) }
   claim if text.is_empty() { result == Cursor.start(run_sizes) }
   claim every cursor: Cursor {
-    if run_sizes.size > 0 and cursor.fits(run_sizes) and cursor.is_spelled(text, report_id) {
+    if run_sizes.size > 0 and cursor.fits(run_sizes) and cursor.is_spelled(text, scope) {
       result == cursor
     }
   }
 
   if text.is_empty() { return Cursor.start(run_sizes) }
-  parts = (try text.strip_prefix("{report_id}.")).split('.').list()
+  parts = (try text.strip_prefix("{scope}.")).split('.').list()
   if parts.size != run_sizes.size { return none }
 
   var positions = List<Size>()
@@ -61,9 +60,9 @@ pub fn Cursor.parse(text: Str, report_id: Str, run_sizes: [Size]) -> Cursor? {
 }
 
 // A reader who sends back a page's cursor goes on from the same place.
-pub proof fn Cursor.reads_back(self, report_id: Str, run_sizes: [Size]) {
+pub proof fn Cursor.reads_back(self, scope: Str, run_sizes: [Size]) {
   require run_sizes.size > 0, @fits(run_sizes)
-  claim Cursor.parse(@to_text(report_id), report_id, run_sizes) == self
+  claim Cursor.parse(@to_text(scope), scope, run_sizes) == self
 }
 
 // `next` is none after the report's last row.

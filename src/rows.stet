@@ -8,11 +8,13 @@ import server/sheets
 import server/slots
 import server/verbs { Verbs }
 import ./access { Viewer }
+import ./definition { wanted_rows }
+import ./filter { Filter }
+import ./matches { Matches }
 import ./paging { Cursor, Page, has_sizes }
 import ./plan { Plan }
 import ./product { NearMiss, Term }
 import ./ranking { Ranking, are_ranked, is_split_by_order }
-import ./runs
 import ./saved
 import ./state { State, database }
 
@@ -50,7 +52,39 @@ spec fn Ready.has_runs(self, state: State, viewer: Viewer, ranked: [List<NearMis
     and every run in 0..ranked.size { saved.has_run(state, viewer.owner(), @id, run, ranked[run]) }
 }
 
-fn Ready.page(
+// The rows of a report that match a filter. A cursor counts only these.
+data Listing { filter: Filter, runs: List<Matches>, run_sizes: List<Size> }
+
+spec fn Listing.is_from(self, state: State, viewer: Viewer, ranked: [List<NearMiss>]) -> Bool {
+  @runs.size == ranked.size and @run_sizes.size == ranked.size and every run in 0..ranked.size {
+    @runs[run].are_from(state, viewer, @filter, ranked[run])
+      and @run_sizes[run] == wanted_rows(@filter, ranked[run]).size
+  }
+}
+
+fn Ready.narrow(self, state: State, viewer: Viewer, filter: Filter) -> Listing {
+  claim every ranked: List<List<NearMiss>> {
+    if succeeds and @has_runs(state, viewer, ranked) {
+      result.filter == filter and result.is_from(state, viewer, ranked)
+    }
+  }
+
+  var runs = List<Matches>()
+  for run, size in @run_sizes {
+    invariant runs.size == run
+    invariant every ranked: List<List<NearMiss>> {
+      if @has_runs(state, viewer, ranked) {
+        every i in 0..run { runs[i].are_from(state, viewer, filter, ranked[i]) }
+      }
+    }
+
+    runs.push(Matches.find(state, viewer, @id, run, size, filter))
+  }
+
+  Listing { filter, run_sizes: runs.map(matches => matches.size()), runs }
+}
+
+fn Listing.page(
   self,
   state: State,
   viewer: Viewer,
@@ -58,38 +92,53 @@ fn Ready.page(
   sort: Ranking,
   limit: Size,
 ) -> Page {
-  // If the report's ranked runs were saved, this is the page of them that's due.
+  // If the report's ranked runs were saved, this is the page of their matching rows that's due.
   claim every ranked: List<List<NearMiss>> {
-    if succeeds
-        and cursor.fits(@run_sizes)
-        and @has_runs(state, viewer, ranked)
-        and is_split_by_order(ranked)
-        and are_ranked(sort, ranked) {
-      result.follows(ranked, cursor, sort) and result.is_filled(@run_sizes, limit)
+    every narrowed: List<List<NearMiss>> {
+      if succeeds
+          and cursor.fits(@run_sizes)
+          and @is_from(state, viewer, ranked)
+          and is_split_by_order(ranked)
+          and are_ranked(sort, ranked)
+          and @filter.narrows(ranked, narrowed) {
+        result.follows(narrowed, cursor, sort) and result.is_filled(@run_sizes, limit)
+      }
     }
+  } by {
+    @filter.keeps_order(ranked, narrowed, sort)
   }
 
   var windows = List<List<NearMiss>>()
-  for run in 0..@run_sizes.size {
+  for run, matches in @runs {
     invariant windows.size == run
     invariant every ranked: List<List<NearMiss>> {
-      if cursor.fits(@run_sizes) and @has_runs(state, viewer, ranked) {
+      if cursor.fits(@run_sizes) and @is_from(state, viewer, ranked) {
         every i in 0..run {
-          windows[i]
-            == ranked[i][cursor.positions[i]..min(cursor.positions[i] + limit, ranked[i].size)]
+          (at, wanted) = (cursor.positions[i], wanted_rows(@filter, ranked[i]))
+          windows[i] == wanted[at..min(at + limit, wanted.size)]
         }
       }
     }
 
     (from, to) = cursor.window(@run_sizes, run, limit)
-    windows.push(runs.read_rows(state, viewer, @id, run, from, to))
+    windows.push(matches.read(state, viewer, from, to))
   }
 
   cursor.page(@run_sizes, windows, sort, limit)
 }
 
 type PageSize = Int where 1 <= it <= 5_000
-data Wanted is http.Query { sort: Ranking = :closeness, cursor: Text = "", limit: PageSize = 100 }
+
+data Wanted {
+  sort: Ranking = :closeness,
+  cursor: Text = "",
+  limit: PageSize = 100,
+  receiver: Text?,
+  transmitter: Text?,
+}
+
+// An empty name is refused, like any other that isn't in the plan.
+Wanted is http.Query { null_is_none = false }
 
 data TermReply { transmitter: Text, coefficient: Int }
 
@@ -110,18 +159,20 @@ fn show_page(caller: SignedIn<Text>, request: Request, id: Str, wanted: Wanted) 
   database.read(request, state => {
     viewer = access.viewer_for(caller)
     report = ready_report(state, viewer, id)
+    filter = Filter.named(report.plan, wanted.receiver, wanted.transmitter)
+    listing = report.narrow(state, viewer, filter)
     cursor = error.check_field(
       "cursor",
-      Cursor.parse(wanted.cursor, id, report.run_sizes),
-      "isn't from this report",
+      Cursor.parse(wanted.cursor, filter.scope(id), listing.run_sizes),
+      "isn't from this report, with this receiver and transmitter",
     )
 
-    page = report.page(state, viewer, cursor, wanted.sort, wanted.limit)
+    page = listing.page(state, viewer, cursor, wanted.sort, wanted.limit)
     PageReply {
       revision: report.revision,
-      row_count: report.run_sizes.sum(),
+      row_count: listing.run_sizes.sum(),
       rows: page.rows.map(row => row_reply(report.plan, row)),
-      next: page.next.map(next => next.to_text(id)),
+      next: page.next.map(next => next.to_text(filter.scope(id))),
     }
   })
 }
@@ -141,7 +192,8 @@ fn row_reply(plan: Plan, row: NearMiss) -> RowReply {
   }
 }
 
-data WantedDownload is http.Query { sort: Ranking = :closeness }
+data WantedDownload { sort: Ranking = :closeness, receiver: Text?, transmitter: Text? }
+WantedDownload is http.Query { null_is_none = false }
 
 const download_batch = 5_000
 const downloads_per_owner = 4
@@ -160,7 +212,7 @@ fn download(
   wanted: WantedDownload,
 ) {
   sent = slots.run_when_free("downloads of {caller.id}", () => downloads_per_owner, 10m, () => {
-    send_sheet(caller, edit out, request, id, wanted.sort)
+    send_sheet(caller, edit out, request, id, wanted)
   })
 
   if sent is none {
@@ -175,9 +227,15 @@ fn send_sheet(
   edit out: http.Stream,
   request: Request,
   id: Str,
-  sort: Ranking,
+  wanted: WantedDownload,
 ) {
-  report = database.read(request, state => ready_report(state, access.viewer_for(caller), id))
+  (report, listing) = database.read(request, state => {
+    viewer = access.viewer_for(caller)
+    ready = ready_report(state, viewer, id)
+    filter = Filter.named(ready.plan, wanted.receiver, wanted.transmitter)
+    (ready, ready.narrow(state, viewer, filter))
+  })
+
   head = http.bytes(200, sheets.content_type, [])
     .as_attachment("near-misses-{id}-revision-{report.revision}.csv")
 
@@ -187,12 +245,12 @@ fn send_sheet(
     sheet.write_row(columns)
     add("\u{feff}")  // Excel needs this mark to read UTF-8.
 
-    var cursor = Cursor.start(report.run_sizes)
+    var cursor = Cursor.start(listing.run_sizes)
     loop {
       page = database.read(request, state => {
         viewer = access.viewer_for(caller)
         _ = access.report(state, viewer, id)  // This fails if it has been deleted.
-        report.page(state, viewer, cursor, sort, download_batch)
+        listing.page(state, viewer, cursor, wanted.sort, download_batch)
       })
 
       for row in page.rows {

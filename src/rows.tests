@@ -4,7 +4,7 @@ import ./main
 import ./plan { Channel }
 import ./product { Criteria }
 import ./samples { plan_of }
-import ./scenes { finished_report, gala, sign_up, upload }
+import ./scenes { concert, concert_criteria, concert_rows, finished_report, gala, sign_up, upload }
 import ./search
 import ./state { chunk_rows }
 
@@ -96,7 +96,128 @@ test "a pending report shows no rows" {
     early = ann.get("/reports/{id}/rows")
     expect early.status() == 409 and early.text_at("error") == "report_pending"
     expect ann.get("/reports/{id}/rows.csv").status() == 409
+    expect ann.get("/reports/{id}/rows?receiver=0000").status() == 409
     scenarios.set_disk_fault(:ok)
+  })
+}
+
+// Returns the path of the rows of the concert's report, which has its first five.
+fn concert_path(client: TestClient) -> Text {
+  plan_id = client.post("/plans", concert).text_at("id")
+  "/reports/{finished_report(client, plan_id, concert_criteria("[5,5,3]")).text_at("id")}/rows"
+}
+
+test "a transmitter's rows can be paged, with a switch of ranking at each page" {
+  scenarios.run(main.main, () => {
+    ann = sign_up("ann")
+    path = concert_path(ann)
+    first = ann.get("{path}?transmitter=A&limit=1")
+    expect concert_rows(first) == [1] and first.int_at("row_count") == 4
+    second = ann.get("{path}?transmitter=A&sort=order&limit=1&cursor={first.text_at("next")}")
+    expect concert_rows(second) == [3] and second.int_at("row_count") == 4
+    last = ann.get("{path}?transmitter=A&sort=closeness&limit=2&cursor={second.text_at("next")}")
+    expect concert_rows(last) == [2, 5] and last.json_at("next") == "null"
+  })
+}
+
+test "a cursor is for one choice of receiver and transmitter" {
+  scenarios.run(main.main, () => {
+    ann = sign_up("ann")
+    path = concert_path(ann)
+    filters = ["", "transmitter=A&", "transmitter=B&", "receiver=P&", "receiver=P&transmitter=B&"]
+    for given in filters {
+      cursor = ann.get("{path}?{given}limit=1").text_at("next")
+      for sent in filters {
+        expected = if sent == given { 200 } else { 400 }
+        expect ann.get("{path}?{sent}cursor={cursor}").status() == expected
+      }
+
+      expect ann.get("{path}?transmitter=A&receiver=P&cursor={cursor}").status() == 400
+    }
+  })
+}
+
+test "a narrowed page or download has just the matching rows" {
+  scenarios.run(main.main, () => {
+    ann = sign_up("ann")
+    path = concert_path(ann)
+    full = ann.get("{path}?transmitter=C&limit=2")
+    expect concert_rows(full) == [1, 4] and full.json_at("next") == "null"
+    expect concert_rows(ann.get("{path}?receiver=P&transmitter=C")) == [4]
+    expect ann.get("{path}?receiver=S").body == `{"revision":1,"row_count":0,"rows":[],"next":null}`
+
+    expect cells_of(ann.get("{path}.csv?receiver=P&sort=order").body).map(cells => cells[2])
+      == ["product", "2*B - C", "3*A - 2*B"]
+    expect cells_of(ann.get("{path}.csv?transmitter=D").body) == [columns]
+  })
+}
+
+test "a name has to be exactly one of its kind, in the report's own revision" {
+  scenarios.run(main.main, () => {
+    ann = sign_up("ann")
+    plan_id = ann.post("/plans", concert).text_at("id")
+    id = finished_report(ann, plan_id, concert_criteria("[5,5,3]")).text_at("id")
+    expect ann.put("/plans/{plan_id}", concert.replace(`"B"`, `"E"`)).status() == 200
+    expect concert_rows(ann.get("/reports/{id}/rows?transmitter=B")) == [1, 2, 3, 4, 5]
+
+    for query in [
+      "receiver=p", "receiver=A", "receiver=P%20", "receiver=", "receiver", "transmitter=",
+      "transmitter=E", "transmitter=P", "receiver=P&transmitter=", "receiver=P&receiver=Q",
+    ] {
+      expect ann.get("/reports/{id}/rows?{query}").status() == 400
+      expect ann.get("/reports/{id}/rows.csv?{query}").status() == 400
+    }
+  })
+}
+
+test "a name may have anything that means something in a URL" {
+  name = each(" A ", "A+1 & B=2%", "null", "Zoë.~r0")
+  scenarios.run(main.main, () => {
+    ann = sign_up("ann")
+    plan = gala.replace(`"A"`, json.quote(name)).replace(`"Desk"`, json.quote(name))
+    plan_id = ann.post("/plans", plan).text_at("id")
+    id = finished_report(ann, plan_id, `{"max_order":3,"margin_hz":50000}`).text_at("id")
+    query = "receiver={name.percent_encode()}&transmitter={name.percent_encode()}"
+    expect get_page(ann, id, query).rows.size == 1
+  })
+}
+
+test "each matching row comes once, across chunks, switches of ranking and restarts" {
+  (receiver, transmitter) = each((some(1), none), (none, some(6)), (some(3), some(0)))
+  var query = ""
+  var unread = search.near_misses(crowded, Criteria { max_order: 5, margin_hz: 25 }, 10_000)
+  if receiver is some(at) {
+    query.add("receiver={crowded.receivers[at].name}&")
+    unread.retain(row => row.receiver == at)
+  }
+
+  if transmitter is some(at) {
+    query.add("transmitter={crowded.transmitters[at].name}&")
+    unread.retain(row => row.terms.any(term => term.transmitter == at))
+  }
+
+  scenarios.run(main.main, () => {
+    ann = sign_up("ann")
+    id = finished_report(ann, upload(ann, crowded), fifth_order).text_at("id")
+    row_count = unread.size
+    expect cells_of(ann.get("/reports/{id}/rows.csv?{query}").body).size == row_count + 1
+
+    var cursor = "", turn = 0
+    loop {
+      sort = Ranking.all[turn % 2]
+      page = get_page(ann, id, "{query}sort={sort.name}&limit=77&cursor={cursor}")
+      unread.sort_with((a, b) => sort.precedes(a, b))
+      expect page.rows == unread.first_items(77).map(row => row_reply(crowded, row))
+      unread.remove_range(0, page.rows.size)
+      expect page.row_count == row_count and (page.next is none) == unread.is_empty()
+      cursor = page.next else break
+      turn += 1
+
+      kill()
+      start([])
+    }
+
+    expect turn > 0
   })
 }
 

@@ -50,29 +50,25 @@ pub fn save(
   }
 }
 
-// Returns a range of the rows of a ready report's run.
-pub fn read_rows(
+// Returns one chunk's rows, from a ready report's run that has `size` of them.
+pub fn read_chunk(
   state: State,
   viewer: Viewer,
   id: Str,
   run: Size,
-  from: Size,
-  to: Size,
+  size: Size,
+  position: Size,
 ) -> List<NearMiss> {
   claim every whole: List<NearMiss> {
-    if succeeds
-        and saved.has_run(state, viewer.owner(), id, run, whole)
-        and from <= to <= whole.size {
-      result == whole[from..to]
+    if succeeds and saved.has_run(state, viewer.owner(), id, run, whole) and whole.size == size {
+      position * chunk_rows <= size
+        and result == whole[position * chunk_rows..min((position + 1) * chunk_rows, size)]
     }
   }
 
-  var rows = List<NearMiss>()
-  while from + rows.size < to {
-    at = from + rows.size
-    chunk = access.chunk(state, viewer, id, run, at / chunk_rows)
-    start = at % chunk_rows
-    rows.extend(chunk.rows[start..min(start + to - at, chunk_rows)])
+  rows = access.chunk(state, viewer, id, run, position).rows
+  if rows.size != min(size - position * chunk_rows, chunk_rows) {
+    panic("a finished report's chunks agree with its sizes")
   }
 
   rows

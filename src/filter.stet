@@ -1,0 +1,90 @@
+// Narrows a report to one receiver's rows, one transmitter's, or those of both.
+import error
+import ./definition { is_ranked, is_wanted, times_listed, wanted_rows }
+import ./paging { Cursor, times_unread }
+import ./plan { Channel, Plan }
+import ./product { NearMiss }
+import ./ranking { Ranking, are_ranked, is_split_by_order }
+
+// Each is a position in the report's revision of the plan, or none for any.
+pub data Filter { receiver: Size? = none, transmitter: Size? = none }
+
+// Fails with 400 if the plan has no such channel.
+pub fn Filter.named(plan: Plan, receiver: Text?, transmitter: Text?) -> Filter {
+  claim if succeeds {
+    is_named(plan.receivers, result.receiver, receiver)
+      and is_named(plan.transmitters, result.transmitter, transmitter)
+  }
+
+  claim succeeds
+    == (is_known(plan.receivers, receiver) and is_known(plan.transmitters, transmitter))
+
+  Filter {
+    receiver: position_of("receiver", plan.receivers, receiver),
+    transmitter: position_of("transmitter", plan.transmitters, transmitter),
+  }
+}
+
+spec fn is_named(channels: [Channel], position: Size?, name: Text?) -> Bool {
+  at = position else return name is none
+  at < channels.size and name is some(given) and channels[at].name == given
+}
+
+spec fn is_known(channels: [Channel], name: Text?) -> Bool {
+  if name is some(given) { channels.any(channel => channel.name == given) }
+}
+
+fn position_of(field: Str, channels: [Channel], name: Text?) -> Size? {
+  given = try name
+  found = channels.find_where(channel => channel.name == given)
+  some(error.check_field(field, found, "isn't in this report's revision"))
+}
+
+pub fn Filter.is_empty(self) -> Bool { @receiver is none and @transmitter is none }
+
+pub fn Filter.keeps(self, row: NearMiss) -> Bool {
+  claim result == is_wanted(self, row)
+
+  if @receiver is some(receiver) and row.receiver != receiver { return false }
+  transmitter = @transmitter else return true
+  row.terms.any(term => term.transmitter == transmitter)
+}
+
+// Whether `narrowed` has the matching rows of each of `runs`.
+pub spec fn Filter.narrows(self, runs: [List<NearMiss>], narrowed: [List<NearMiss>]) -> Bool {
+  narrowed.size == runs.size
+    and every run in 0..runs.size { narrowed[run] == wanted_rows(self, runs[run]) }
+}
+
+// A reader at the start has each matching row to come as often as the report has it, and no other.
+pub proof fn Filter.leaves_just_matches(
+  self,
+  runs: [List<NearMiss>],
+  narrowed: [List<NearMiss>],
+  start: Cursor,
+  row: NearMiss,
+) {
+  require @narrows(runs, narrowed), start.positions.all(at => at == 0)
+  claim times_unread(narrowed, start, row)
+    == if is_wanted(self, row) { times_unread(runs, start, row) } else { 0 }
+}
+
+// Narrowed runs have what paging needs.
+pub proof fn Filter.keeps_order(
+  self,
+  runs: [List<NearMiss>],
+  narrowed: [List<NearMiss>],
+  ranking: Ranking,
+) {
+  require @narrows(runs, narrowed), is_split_by_order(runs), are_ranked(ranking, runs)
+  claim is_split_by_order(narrowed) and are_ranked(ranking, narrowed)
+}
+
+// Returns what a cursor begins with, which differs for each report and filter. Without a filter
+// it's the report's id, as in cursors that were given out before there were filters.
+pub fn Filter.scope(self, report_id: Str) -> Text {
+  var scope = Text(report_id)
+  if @receiver is some(receiver) { scope.add("~r{receiver}") }
+  if @transmitter is some(transmitter) { scope.add("~t{transmitter}") }
+  scope
+}
