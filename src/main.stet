@@ -20,6 +20,7 @@ import ./privacy
 import ./reports
 import ./rows
 import ./state { database }
+import ./summaries
 import ./sweeping
 
 // A saved row can only be read for its owner, once they've signed in or in a change that's made for
@@ -35,6 +36,7 @@ fn add_routes(edit router: http.Router<Text>) {
   plans.add_routes(edit router)
   reports.add_routes(edit router)
   rows.add_routes(edit router)
+  summaries.add_routes(edit router)
   computing.add_workers(edit router)
   sweeping.add_sweeper(edit router)
   router.health("/healthz", () => true)

@@ -24,9 +24,9 @@ pub fn add_routes(edit router: http.Router<Text>) {
 }
 
 // A finished report, and the plan whose channels its rows refer to.
-data Ready { id: Text, revision: Int, plan: Plan, run_sizes: List<Size> }
+pub data Ready { id: Text, revision: Int, plan: Plan, run_sizes: List<Size> }
 
-fn ready_report(state: State, viewer: Viewer, id: Str) -> Ready {
+pub fn ready_report(state: State, viewer: Viewer, id: Str) -> Ready {
   // Rows are shown with the names from the report's own revision.
   claim if succeeds {
     result.id == id

@@ -83,7 +83,7 @@ def check_download(report):
 def check_failed(report):
     """A failed report shows none of its rows."""
     assert report["status"] == "failed" and "row_count" not in report
-    for path in ["rows", "rows.csv"]:
+    for path in ["rows", "rows.csv", "summary"]:
         try:
             fetch("GET", f"/reports/{report['id']}/{path}")
             raise AssertionError("a failed report was served")
