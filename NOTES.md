@@ -31,6 +31,7 @@ None.
 - A report that couldn't have over 50,000 rows is computed at once. The rest share three workers in turn, so a quick one can wait a minute behind other coordinators' longest searches.
 - Deleting a pending report stops its search within about a second.
 - A coordinator has four downloads sent at a time. Others wait their turn, and get 429 after ten minutes.
+- A summary, or a narrowed page or download, first reads the whole report. Three of those reads run at a time, and at most two for one coordinator. Others wait their turn, and get 429 after 25 seconds.
 - If a report is deleted during its download, the download breaks off.
 - In a CSV, a product is written as `2*A + C - B`. A transmitter's name is in double quotes there, with its own doubled, if it has a `*` or a lone `+` or `-`, or begins with a quote: `2*"Vocal - Lead" - B`. A cell that a spreadsheet would run or change has a `'` before it.
 - Anyone may sign up. A coordinator may keep 100 reports and 10,000 revisions, and has two reports computed at a time. Deleting an account deletes its plans and reports.

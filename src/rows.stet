@@ -12,6 +12,7 @@ import ./definition { wanted_rows }
 import ./filter { Filter }
 import ./matches { Matches }
 import ./paging { Cursor, Page, has_sizes }
+import ./passes
 import ./plan { Plan }
 import ./product { NearMiss, Term }
 import ./ranking { Ranking, are_ranked, is_split_by_order }
@@ -20,7 +21,14 @@ import ./state { State, database }
 
 pub fn add_routes(edit router: http.Router<Text>) {
   router.read("GET /reports/:id/rows", show_page)
-  router.stream("GET /reports/:id/rows.csv", download)
+
+  // A stream is stopped if it computes for longer than this without sending, and a narrowed
+  // download reads the whole report first. That's in `database.read`, so other requests still get
+  // their turns.
+  router.with(
+    http.Options { cpu: 10s },
+    group => group.stream("GET /reports/:id/rows.csv", download),
+  )
 }
 
 // A finished report, and the plan whose channels its rows refer to.
@@ -156,6 +164,16 @@ data PageReply { revision: Int, row_count: Int, rows: List<RowReply>, next: Text
 PageReply is Json { writes_null = true }
 
 fn show_page(caller: SignedIn<Text>, request: Request, id: Str, wanted: Wanted) -> PageReply {
+  in_turn_if_narrowed(wanted.receiver, wanted.transmitter, () => {
+    read_page(caller, request, id, wanted)
+  })
+}
+
+fn in_turn_if_narrowed<R, E>(receiver: Text?, transmitter: Text?, read: fn() -> R fails E) -> R {
+  if receiver is none and transmitter is none { read() } else { passes.in_turn(read) }
+}
+
+fn read_page(caller: SignedIn<Text>, request: Request, id: Str, wanted: Wanted) -> PageReply {
   database.read(request, state => {
     viewer = access.viewer_for(caller)
     report = ready_report(state, viewer, id)
@@ -229,11 +247,13 @@ fn send_sheet(
   id: Str,
   wanted: WantedDownload,
 ) {
-  (report, listing) = database.read(request, state => {
-    viewer = access.viewer_for(caller)
-    ready = ready_report(state, viewer, id)
-    filter = Filter.named(ready.plan, wanted.receiver, wanted.transmitter)
-    (ready, ready.narrow(state, viewer, filter))
+  (report, listing) = in_turn_if_narrowed(wanted.receiver, wanted.transmitter, () => {
+    database.read(request, state => {
+      viewer = access.viewer_for(caller)
+      ready = ready_report(state, viewer, id)
+      filter = Filter.named(ready.plan, wanted.receiver, wanted.transmitter)
+      (ready, ready.narrow(state, viewer, filter))
+    })
   })
 
   head = http.bytes(200, sheets.content_type, [])

@@ -3,6 +3,7 @@ import json { Json }
 import server/http { Request, SignedIn }
 import server/verbs { Verbs }
 import ./access { Viewer }
+import ./passes
 import ./rows { Ready, ready_report }
 import ./runs
 import ./state { State, chunk_rows, database }
@@ -29,11 +30,11 @@ data SummaryReply is Json {
 }
 
 fn show(caller: SignedIn<Text>, request: Request, id: Str) -> SummaryReply {
-  database.read(request, state => {
+  passes.in_turn(() => database.read(request, state => {
     viewer = access.viewer_for(caller)
     report = ready_report(state, viewer, id)
     reply_for(report, sum_up(state, viewer, report))
-  })
+  }))
 }
 
 fn sum_up(state: State, viewer: Viewer, report: Ready) -> Summary {

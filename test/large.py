@@ -1,6 +1,7 @@
 #!/usr/bin/env python3
 """Runs the largest plan, and a report with the most rows allowed, through the built server."""
-import csv, gzip, http.client, io, json, os, subprocess, time, urllib.error, urllib.request
+import collections, concurrent.futures, csv, gzip, http.client, io, json, os, subprocess, time
+import urllib.error, urllib.request
 
 token = ""
 
@@ -11,10 +12,10 @@ def start():
     return server
 
 
-def fetch(method, path, body=None):
+def fetch(method, path, body=None, as_token=None):
     headers = {"content-type": "application/json", "accept-encoding": "gzip"}
     if token:
-        headers["authorization"] = f"Bearer {token}"
+        headers["authorization"] = f"Bearer {as_token or token}"
     data = body and json.dumps(body).encode()
     request = urllib.request.Request(os.environ["URL"] + path, data, headers, method=method)
     with urllib.request.urlopen(request, timeout=120) as reply:
@@ -56,8 +57,8 @@ row_count = 1_000_000
 
 
 def check_pages(report):
-    """Switches ranking at every page, and works out each row again."""
-    seen, cursor, turn = set(), "", 0
+    """Switches ranking at every page, and works out each row again. Returns each channel's gaps."""
+    seen, cursor, turn, gaps = set(), "", 0, collections.defaultdict(list)
     while cursor is not None:
         query = f"sort={['closeness', 'order'][turn % 2]}&limit=5000&cursor={cursor}"
         page = call("GET", f"/reports/{report['id']}/rows?{query}")
@@ -68,8 +69,61 @@ def check_pages(report):
             key = str([(k, each["bandwidth_hz"]) for k, each in terms])  # No two share a bandwidth.
             assert key not in seen, "a row came twice"
             seen.add(key)
+            for name in [row["receiver"]] + [each["name"] for _, each in terms]:
+                gaps[name].append(row["gap_hz"])
         cursor, turn = page["next"], turn + 1
     assert len(seen) == row_count, "a row was skipped"
+    return gaps
+
+
+def promptly(path):
+    """Other scripts share this machine, so the best of three tries has to take under two seconds."""
+    for _ in range(3):
+        began = time.monotonic()
+        reply = call("GET", path)
+        if time.monotonic() - began < 2:
+            return reply
+    raise AssertionError(f"{path} was slow")
+
+
+def check_summary(report, gaps):
+    summary = promptly(f"/reports/{report['id']}/summary")
+    assert summary["row_count"] == row_count
+    assert len(summary["receivers"]) == len(summary["transmitters"]) == 1000
+    for entry in summary["receivers"] + summary["transmitters"]:
+        own = gaps[entry["name"]]
+        assert (entry["row_count"], entry["hit_count"]) == (len(own), own.count(0))
+        assert entry["smallest_gap_hz"] == min(own, default=None)
+
+
+def check_narrowed(report, gaps):
+    """These have every row, no row, and a few rows from all over the report."""
+    cases = [("receiver", receivers[0]), ("receiver", receivers[1]), ("transmitter", transmitters[7])]
+    for kind, each in cases:
+        own = sorted(gaps[each["name"]])
+        page = promptly(f"/reports/{report['id']}/rows?{kind}={each['name']}&limit=5000")
+        assert page["row_count"] == len(own) and (page["next"] is None) == (len(own) <= 5000)
+        assert [row["gap_hz"] for row in page["rows"]] == own[:5000]
+
+
+def check_many_passes(report):
+    """Each of these requests reads a million rows. None is stopped for that, or holds up Bob."""
+    global token
+    ann, narrowed = token, f"transmitter={transmitters[7]['name']}"
+    sign_up("bob")
+    small = {"name": "Duo", "transmitters": transmitters[:2], "receivers": receivers[:1]}
+    reports = f"/plans/{call('POST', '/plans', small)['id']}/reports"
+    with concurrent.futures.ThreadPoolExecutor(12) as pool:
+        passes = [
+            pool.submit(fetch, "GET", f"/reports/{report['id']}/{path}", as_token=ann)
+            for path in ["summary", f"rows?{narrowed}", f"rows.csv?{narrowed}"] * 12
+        ]
+        concurrent.futures.wait(passes, return_when="FIRST_COMPLETED")
+        bobs = finished(call("POST", reports, {"max_order": 2, "margin_hz": 2_000_000_000}))
+        assert call("GET", f"/reports/{bobs['id']}/summary")["row_count"] == 4
+        assert sum(each.done() for each in passes) < 24, "Bob waited for Ann"
+        assert len({each.result() for each in passes}) == 3
+    token = ann
 
 
 def check_download(report):
@@ -138,7 +192,10 @@ def main():
 
         check_failed(finished(too_large))
         assert finished(full)["row_count"] == row_count
-        check_pages(full)
+        gaps = check_pages(full)
+        check_summary(full, gaps)
+        check_narrowed(full, gaps)
+        check_many_passes(full)
         check_download(full)
         check_deletion_during_download(full)
         check_chosen_mixes()
