@@ -4,6 +4,7 @@ import ./filter { Filter }
 import ./plan { Channel, Plan }
 import ./product { Criteria, NearMiss, Term }
 import ./ranking { Ranking }
+import ./summary { Figures }
 
 // A product names some of the plan's transmitters, each once and in order, with a k that isn't 0.
 pub spec fn is_product(plan: Plan, terms: [Term]) -> Bool {
@@ -108,4 +109,41 @@ pub spec fn is_ranked(ranking: Ranking, rows: [NearMiss]) -> Bool {
   every later in 0..rows.size {
     every earlier in 0..later { not ranks_before(ranking, rows[later], rows[earlier]) }
   }
+}
+
+pub spec fn rows_near(receiver: Int, rows: [NearMiss]) -> [NearMiss] {
+  rows.filter(row => row.receiver == receiver)
+}
+
+pub spec fn rows_from(transmitter: Int, rows: [NearMiss]) -> [NearMiss] {
+  rows.filter(row => contributes(transmitter, row))
+}
+
+// Whether these are the figures of a channel that has just these rows.
+pub spec fn are_figures_of(figures: Figures, rows: [NearMiss]) -> Bool {
+  figures.row_count == rows.size
+    and figures.hit_count == rows.count(row => row.gap_hz == 0)
+    and is_least(figures.lowest_order, rows.map(row => row.order))
+    and is_least(figures.smallest_gap_hz, rows.map(row => row.gap_hz))
+}
+
+spec fn is_least(least: Int?, numbers: [Int]) -> Bool {
+  found = least else return numbers.size == 0
+  numbers.has(found) and every number in numbers { found <= number }
+}
+
+// Whether the receiver has rows, and would have none with the transmitter switched off.
+pub spec fn is_cleared(receiver: Int, transmitter: Int, rows: [NearMiss]) -> Bool {
+  rows_near(receiver, rows).size > 0
+    and every row in rows_near(receiver, rows) { contributes(transmitter, row) }
+}
+
+// Whether no row names a transmitter twice, as no near miss does.
+pub spec fn have_distinct_terms(rows: [NearMiss]) -> Bool {
+  every row in rows { row.terms.all_distinct(term => term.transmitter) }
+}
+
+pub proof fn near_misses_have_distinct_terms(plan: Plan, criteria: Criteria, rows: [NearMiss]) {
+  require every row in rows { is_near_miss(plan, criteria, row) }
+  claim have_distinct_terms(rows)
 }

@@ -55,7 +55,7 @@ pub fn ready_report(state: State, viewer: Viewer, id: Str) -> Ready {
   Ready { id, revision: report.revision, plan, run_sizes }
 }
 
-spec fn Ready.has_runs(self, state: State, viewer: Viewer, ranked: [List<NearMiss>]) -> Bool {
+pub spec fn Ready.has_runs(self, state: State, viewer: Viewer, ranked: [List<NearMiss>]) -> Bool {
   has_sizes(ranked, @run_sizes)
     and every run in 0..ranked.size { saved.has_run(state, viewer.owner(), @id, run, ranked[run]) }
 }

@@ -4,6 +4,7 @@ import server/http { Request, SignedIn }
 import server/verbs { Verbs }
 import ./access { Viewer }
 import ./passes
+import ./product { NearMiss }
 import ./rows { Ready, ready_report }
 import ./runs
 import ./state { State, chunk_rows, database }
@@ -37,11 +38,31 @@ fn show(caller: SignedIn<Text>, request: Request, id: Str) -> SummaryReply {
   }))
 }
 
+spec fn rows_of(ranked: [List<NearMiss>]) -> [NearMiss] { ranked.flat_map(run => run) }
+
 fn sum_up(state: State, viewer: Viewer, report: Ready) -> Summary {
+  // Each saved row is added once, and nothing else is.
+  claim if succeeds { result.has_channels(report.plan) }
+  claim every ranked: List<List<NearMiss>> {
+    if succeeds and report.has_runs(state, viewer, ranked) { result.rows == rows_of(ranked) }
+  }
+
   var summary = Summary(report.plan)
   for run, size in report.run_sizes {
+    invariant summary.has_channels(report.plan)
+    invariant every ranked: List<List<NearMiss>> {
+      if report.has_runs(state, viewer, ranked) { summary.rows == rows_of(ranked[..run]) }
+    }
+
     for position in 0..size.ceil_div(chunk_rows) {
-      for row in runs.read_chunk(state, viewer, report.id, run, size, position) { summary.add(row) }
+      invariant summary.has_channels(report.plan)
+      invariant every ranked: List<List<NearMiss>> {
+        if report.has_runs(state, viewer, ranked) {
+          summary.rows == rows_of(ranked[..run]) + ranked[run][..min(position * chunk_rows, size)]
+        }
+      }
+
+      summary.add_all(runs.read_chunk(state, viewer, report.id, run, size, position))
     }
   }
 

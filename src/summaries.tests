@@ -1,7 +1,6 @@
 import server/scenarios
 import ./main
 import ./plan { Channel, Plan }
-import ./product { NearMiss }
 import ./samples { SmallCriteria, SmallPlan }
 import ./scenes {
   concert, concert_criteria, finished_report, forty, forty_criteria, sign_up, upload,
@@ -118,7 +117,7 @@ test "a summary agrees with a slow model" (small: SmallPlan, chosen: SmallCriter
   transmitters.sort_with(is_worse)
 
   var summary = Summary(plan)
-  for row in rows { summary.add(row) }
+  summary.add_all(rows)
 
   expect reply_for(Ready { id: "r", revision: 3, plan, run_sizes: [rows.size] }, summary)
     == SummaryReply { revision: 3, row_count: rows.size, receivers, transmitters }
