@@ -49,13 +49,11 @@ fn sum_up(state: State, viewer: Viewer, report: Ready) -> Summary {
 
   var summary = Summary(report.plan)
   for run, size in report.run_sizes {
-    invariant summary.has_channels(report.plan)
     invariant every ranked: List<List<NearMiss>> {
       if report.has_runs(state, viewer, ranked) { summary.rows == rows_of(ranked[..run]) }
     }
 
     for position in 0..size.ceil_div(chunk_rows) {
-      invariant summary.has_channels(report.plan)
       invariant every ranked: List<List<NearMiss>> {
         if report.has_runs(state, viewer, ranked) {
           summary.rows == rows_of(ranked[..run]) + ranked[run][..min(position * chunk_rows, size)]
