@@ -1,12 +1,14 @@
 # Near-miss product reports
 
-An HTTP service for frequency coordinators. Upload a plan of transmitters and receivers, choose the highest product order and a safety margin, and get a ranked report of every mixing product that comes within that margin of a receiver. Reports are computed in the background, and read page by page or downloaded as CSV.
+An HTTP service for frequency coordinators. Upload a plan of transmitters and receivers, choose the highest product order and a safety margin, and get a ranked report of every mixing product that comes within that margin of a receiver. Reports are computed in the background, and summed up, read page by page or downloaded as CSV.
 
 ## Running it
 
     stet build && tmp/main
 
 It listens on `HOST`:`PORT` (127.0.0.1:8080), and keeps its data in the folder `DATA` (data/). Allow it 2 GB of memory, and about 150 MB of disk for each million rows.
+
+**The server belongs on a trusted network.** Anyone who can reach it may sign up, and its limits are for each account, so strangers could fill its disk or keep its workers busy.
 
     curl 127.0.0.1:8080/join --json '{"name": "ann", "password": "a long password"}'
     auth="Authorization: Bearer TOKEN"    # with the token from that reply
@@ -29,6 +31,59 @@ That report has one row, for 2A − B:
 
 `offset_hz` is from the receiver's centre to the product's. `gap_hz` is the space between their bands, rounded up to a whole hertz, and is 0 if they touch or overlap.
 
+## Finding which transmitter to move
+
+This plan has four transmitters and four receivers:
+
+    curl 127.0.0.1:8080/plans -H "$auth" --json '{"name": "Concert",
+      "transmitters": [{"name": "A", "centre_hz": 500000000, "bandwidth_hz": 0},
+                       {"name": "B", "centre_hz": 501000000, "bandwidth_hz": 0},
+                       {"name": "C", "centre_hz": 504300000, "bandwidth_hz": 0},
+                       {"name": "D", "centre_hz": 77777777, "bandwidth_hz": 0}],
+      "receivers": [{"name": "P", "centre_hz": 498000000, "bandwidth_hz": 0},
+                    {"name": "Q", "centre_hz": 499020000, "bandwidth_hz": 0},
+                    {"name": "R", "centre_hz": 503300000, "bandwidth_hz": 0},
+                    {"name": "S", "centre_hz": 700000000, "bandwidth_hz": 0}]}'
+
+**1. Choose the mixes.** `[5, 5, 3]` allows order 5 for products of one or two transmitters, order 3 for those of three, and none of four or more. Here that leaves out 3B − A − C, and five rows remain.
+
+    curl 127.0.0.1:8080/plans/PLAN_ID/reports -H "$auth" \
+      --json '{"max_order": 5, "margin_hz": 400000, "max_order_by_contributors": [5, 5, 3]}'
+
+The list has 1 to 15 whole numbers, each from 2 to `max_order`, and none above the one before it. Products that it leaves out take no time, and count towards no limit.
+
+**2. Sum it up,** once it's ready.
+
+    curl 127.0.0.1:8080/reports/REPORT_ID/summary -H "$auth"
+
+The reply has `revision` 1, `row_count` 5, and these entries:
+
+| List | `name` | `row_count` | `hit_count` | `lowest_order` | `smallest_gap_hz` | `clears` |
+|-|-|-|-|-|-|-|
+| `receivers` | P | 2 | 1 | 3 | 0 | |
+| | R | 2 | 1 | 3 | 0 | |
+| | Q | 1 | 0 | 3 | 20000 | |
+| | S | 0 | 0 | null | null | |
+| `transmitters` | B | 5 | 2 | 3 | 0 | ["P", "Q", "R"] |
+| | A | 4 | 2 | 3 | 0 | ["Q", "R"] |
+| | C | 2 | 1 | 3 | 0 | [] |
+| | D | 0 | 0 | null | null | [] |
+
+A receiver's rows are those that land near it, and a transmitter's are those that it contributes to. A hit is a row with a gap of 0. Each list has the most hits first, then the most rows, and then goes by name. `clears` names the receivers that have rows now, and would have none with that transmitter switched off. So B is the one to move.
+
+**3. Look closer,** at a transmitter, a receiver or both.
+
+    curl "127.0.0.1:8080/reports/REPORT_ID/rows?transmitter=B" -H "$auth"    # all five rows
+    curl "127.0.0.1:8080/reports/REPORT_ID/rows.csv?transmitter=B&receiver=P" -H "$auth"
+
+That download has what B does to P:
+
+    revision,receiver,product,order,frequency_hz,width_hz,offset_hz,gap_hz
+    1,P,"3*A - 2*B","5","498000000","0","0","0"
+    1,P,"2*B - C","3","497700000","0","-300000","300000"
+
+A name has to be exactly as it is in the report's revision. A page's `row_count` counts all the matching rows. Send the same `receiver` and `transmitter` with its cursor.
+
 ## Routes
 
 | Route | What it does |
@@ -37,16 +92,17 @@ That report has one row, for 2A − B:
 | `POST /plans`, `PUT /plans/:id` | Uploads a plan, or its next revision |
 | `GET /plans?cursor=&limit=` | Lists your plans |
 | `GET /plans/:id`, `GET /plans/:id/revisions/:revision` | Shows the latest revision, or any other |
-| `POST /plans/:id/reports` | Asks for a report, given `max_order`, `margin_hz` and optionally a `revision` other than the latest |
+| `POST /plans/:id/reports` | Asks for a report, given `max_order`, `margin_hz` and optionally `max_order_by_contributors` or a `revision` other than the latest |
 | `GET /plans/:id/reports`, `GET /reports/:id` | Shows `status` (`pending`, `ready` or `failed`), `row_count` or `failure`, `revision` and `is_outdated` |
-| `GET /reports/:id/rows?sort=&cursor=&limit=` | A page of 100 rows, or up to 5,000. Send its `next` as the cursor, until that's null |
-| `GET /reports/:id/rows.csv?sort=` | The whole report |
+| `GET /reports/:id/summary` | Sums up the rows of each receiver and transmitter |
+| `GET /reports/:id/rows?sort=&cursor=&limit=&receiver=&transmitter=` | A page of 100 rows, or up to 5,000. Send its `next` as the cursor, until that's null |
+| `GET /reports/:id/rows.csv?sort=&receiver=&transmitter=` | The whole report, or all of its matching rows |
 | `DELETE /reports/:id`, `DELETE /plans/:id` | Deletes a report, or a plan that has no reports |
 | `GET /healthz` | Says whether the server is up |
 
 `sort=closeness`, the default, ranks by gap and then order, and `sort=order` by order and then gap. You may change `sort` between pages and keep the cursor: the next page has the best of the rows that you haven't had yet. Pages and downloads are gzipped for clients that accept it.
 
-Frequencies are whole hertz, up to 3 THz. A plan has up to 1,000 transmitters and 1,000 receivers, and `max_order` is 2 to 15. A report that would have to try over a billion products is refused, which allows 1,000 transmitters at order 3, or 93 at order 5. One with over a million rows fails, and is never cut short. NOTES.md has the smaller rules, and the open questions.
+Frequencies are whole hertz, up to 3 THz. A plan has up to 1,000 transmitters and 1,000 receivers, and `max_order` is 2 to 15. A report that would have to try over a billion products is refused, which allows 1,000 transmitters at order 3, 93 at order 5, or 720 at order 5 with `[5, 5, 4]`. One with over a million rows fails, and is never cut short. NOTES.md has the smaller rules.
 
 ## What's proved, and what isn't
 
@@ -55,7 +111,7 @@ The proofs cover calls that return, so they don't rule out a panic. They trust t
 Proved about computing a report:
 - Putting an upload's channels in order of name loses none, and is refused just when two share a name.
 - A report's job loads that report's own revision and settings.
-- A search that finishes lists each near miss exactly once for each receiver that it's near, and nothing else. No row is above the chosen order or beyond the margin, and each has the right frequency, width, offset and gap. src/definition.stet says what that means.
+- A search that finishes lists each near miss exactly once for each receiver that it's near, and nothing else. No row breaks the chosen limits on order and contributors, or is beyond the margin, and each has the right frequency, width, offset and gap. src/definition.stet says what that means.
 - A search fails only if the plan has over a million near misses.
 - Grouping and sorting the rows for storage loses and repeats none, and leaves each group in ranked order. Each ranking is a total order on products and receivers, so no two rows tie.
 - A batch of rows is saved at the place that it's given.
@@ -63,12 +119,15 @@ Proved about computing a report:
 That the job searches what it loaded, gives each batch the right place and records the right sizes is only tested.
 
 Proved about reading one, provided that the saved rows are those that were computed:
-- At the start, every near miss is unread. A page takes its rows from those that are unread, and leaves just the rest, so none is skipped or repeated, whichever rankings you use on the way.
+- A name picks out just the receiver or transmitter that has it, and is refused only if the plan has none.
+- At the start, every matching near miss is unread, and nothing else is. A page takes its rows from those that are unread, and leaves just the rest, so none is skipped or repeated, whichever rankings you use on the way.
 - A page is in ranked order, and no unread row ranks ahead of any on it. It has as many rows as you asked for unless it's the last, and the last leaves none unread.
 - A cursor's text reads back as the same place, and no text gives a place outside the report.
 - A report is read along with its own revision of the plan.
 
-These stop at `Ready.page` in src/rows.stet. That the routes pass it the request's cursor, ranking and limit, and the JSON, CSV and gzip that they make of its rows, are only tested.
+- A summary adds up each saved row once. Each channel's `row_count`, `hit_count`, `lowest_order` and `smallest_gap_hz` are those of its rows, and a transmitter clears just the receivers that have rows, and none without it.
+
+These stop at `Ready.narrow` and `Listing.page` in src/rows.stet, and at the `Summary` in src/summary.stet. That the routes pass them the request's names, cursor, ranking and limit, and the JSON, CSV and gzip that they make of the answer, are only tested. That includes the names on a summary's entries, their order and its total `row_count`.
 
 Proved of every route and job, and checked again on every change to the data:
 - Only its owner can add, edit or delete a plan or a report.
@@ -86,8 +145,10 @@ Checked at run time:
 That a report's revision is there, and that it has every row, are proved for data that began as an empty folder. Nothing goes back over what an earlier version saved.
 
 Only tested:
-- That a valid request is accepted, that a report of over a million rows fails, and the count of products that decides whether a report is refused.
-- Paging through a whole report and downloading it, from end to end, including on a million rows. Also that another report's cursor is refused, and that the order of an upload makes no difference.
+- That a valid request is accepted and a bad list of orders isn't, that a report of over a million rows fails, and the count of products that decides whether a report is refused.
+- Paging through a whole report and downloading it, from end to end, including on a million rows. Also that a cursor is refused with another report, receiver or transmitter, and that the order of an upload makes no difference.
+- That a report and a cursor from before summaries and narrowing still work.
+- That a summary or a narrowed page of a million rows takes under two seconds, and that one coordinator's don't hold up another's.
 - That an accepted report is finished despite crashes, power failures and a full disk, including a crash between two batches of its rows.
 - That no route lets an outsider tell that a coordinator has a plan, a second revision or a report.
 - That a deleted plan's revisions and a deleted report's rows leave the disk, and that a download breaks off if its report is deleted.
