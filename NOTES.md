@@ -1,7 +1,7 @@
 # Notes
 
 ## Open questions
-None.
+- **Should taking back an upload delete the reports that were asked for on it?** The ticket doesn't mention them. They can't outlive their revision (rule 5), since the next upload gets its number, and deleting them unasked could lose a report that's wanted, or one that's pending (rule 6). So for now such a revision gets 409 `has_reports` until I've deleted its reports, as a plan does.
 
 ## Rules that must always hold
 1. No near miss is left out. A report has every product that my limits on order and contributors allow and that comes within the margin of a receiver, once for each such receiver, or else it says that it failed.
@@ -15,6 +15,8 @@ None.
 9. A report fails only if it really has too many rows, and one that's ready has all of its rows.
 10. What I delete is gone from the disk in about a day.
 11. Every figure in a summary agrees with the report's rows.
+12. Once an upload is taken back, the plan reads just as it did before that upload.
+13. A request that's refused changes nothing.
 
 ## Other rules
 - A product's band reaches half of its width to each side of its frequency, as a channel's does.
@@ -25,7 +27,8 @@ None.
 - Rows that tie on gap and order go by the size of their offset, then by their receiver's name, and then by their terms.
 - A plan's channels are kept in order of name, so the order of an upload makes no difference. Names are compared byte by byte, there and in a summary. No two transmitters may share a name, and nor may two receivers. A name has 1 to 100 bytes of printable text. A bandwidth may be 0.
 - Every `PUT` adds a revision, even if nothing has changed.
-- The reply to a write with an `idempotency-key` is kept for a day, and an upload's has the plan's name. So that name can stay on the disk for up to two days, even if the plan is deleted.
+- Only a plan's latest revision can be taken back, and the next upload gets its number. The refusals come in this order: 404, `not_latest`, `only_revision`, `has_reports`. A pending or failed report counts as one of the revision's reports.
+- The reply to a write with an `idempotency-key` is kept for a day, and an upload's has the plan's name. So that name can stay on the disk for up to two days, even if the plan is deleted or the upload is taken back. Repeating an upload with its key gets that reply, and doesn't bring the revision back.
 - A report's rows and summary get 409 while it's pending or if it failed. A `receiver` or a `transmitter` is only looked up after that, so 404 and 409 come before its 400.
 - A cursor never expires. It gets 400 from any other report, and unless `receiver` and `transmitter` are as they were on its page.
 - A report that couldn't have over 50,000 rows is computed at once. The rest share three workers in turn, so a quick one can wait a minute behind other coordinators' longest searches.
