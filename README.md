@@ -92,6 +92,7 @@ A name has to be exactly as it is in the report's revision. A page's `row_count`
 | `POST /plans`, `PUT /plans/:id` | Uploads a plan, or its next revision |
 | `GET /plans?cursor=&limit=` | Lists your plans |
 | `GET /plans/:id`, `GET /plans/:id/revisions/:revision` | Shows the latest revision, or any other |
+| `DELETE /plans/:id/revisions/:revision` | Takes back the latest upload, so that the revision before it is the latest again. Gets 409 `not_latest` for an earlier revision, `only_revision` for a plan's only one, and `has_reports` until you've deleted that revision's reports |
 | `POST /plans/:id/reports` | Asks for a report, given `max_order`, `margin_hz` and optionally `max_order_by_contributors` or a `revision` other than the latest |
 | `GET /plans/:id/reports`, `GET /reports/:id` | Shows `status` (`pending`, `ready` or `failed`), `row_count` or `failure`, `revision` and `is_outdated` |
 | `GET /reports/:id/summary` | Sums up the rows of each receiver and transmitter |

@@ -15,6 +15,12 @@ fn set_up_customer(name: Str) -> Customer {
   rows = "/reports/{report.text_at("id")}/rows"
   expect owner.get("{rows}?cursor={owner.get("{rows}?limit=1").text_at("next")}").status() == 200
   expect owner.get("{rows}?receiver={name}&transmitter=A").status() == 200
+
+  // This passes through taking an upload back, and leaves one that can be taken back again.
+  second = gala.replace("Gala", name)
+  expect owner.put("/plans/{plan_id}", second).status() == 200
+  expect owner.delete("/plans/{plan_id}/revisions/2").status() == 204
+  expect owner.put("/plans/{plan_id}", second).int_at("revision") == 2
   Customer { people: [owner], leavers: [(spare, spare.new_request("POST", "/logout", ""))] }
 }
 

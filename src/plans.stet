@@ -15,6 +15,7 @@ pub fn add_routes(edit router: http.Router<Text>) {
   })
 
   router.write("DELETE /plans/:id", delete)
+  router.write("DELETE /plans/:id/revisions/:revision", take_back)
   router.read("GET /plans", list)
   router.read("GET /plans/:id", show_latest)
   router.read("GET /plans/:id/revisions/:revision", show_revision)
@@ -68,6 +69,36 @@ fn save_revision(
   state.revisions.insert((owner, id, revision), Private(owner, new))
   state.plans.put((owner, id), Private(owner, PlanHead { name: new.name, revision }))
   PlanSummary { id, name: new.name, revision }
+}
+
+fn take_back(caller: SignedIn<Text>, request: Request, id: Str, revision: Int) -> Response {
+  database.write(request, caller, (state, tx) => {
+    remove_revision(edit state, access.writer_for(tx), id, revision)
+    http.empty(204)
+  })
+}
+
+// The revision isn't left for the sweeper, since its number and its place in the quota are free at
+// once.
+fn remove_revision(edit state: State, viewer: Viewer, id: Str, revision: Int) {
+  owner = viewer.owner()
+  _ = access.revision(state, viewer, id, revision)  // This fails unless the viewer has it.
+  if revision != access.plan_head(state, viewer, id).revision {
+    fail error.conflict("Only the latest revision can be taken back.", code: "not_latest")
+  }
+
+  if revision <= 1 {
+    fail error.conflict("That's the plan's only revision. Delete the plan.", code: "only_revision")
+  }
+
+  // A report needs its revision's channels, and the next upload would put others in their place.
+  if state.reports.count_by(it => it.revision, (owner, id, revision)) > 0 {
+    fail error.conflict("Delete the revision's reports first.", code: "has_reports")
+  }
+
+  name = access.revision(state, viewer, id, revision - 1).name
+  state.revisions.remove((owner, id, revision))
+  state.plans.put((owner, id), Private(owner, PlanHead { name, revision: revision - 1 }))
 }
 
 fn delete(caller: SignedIn<Text>, request: Request, id: Str) -> Response {

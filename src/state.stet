@@ -22,11 +22,13 @@ pub data Report {
 // A report that's ready has the size of each of its runs (see ranking.stet).
 pub type Outcome = ready(List<Size>) | too_many_rows
 
-pub data ReportIndexes { plan: store.Index<(Text, Text)> }
+pub data ReportIndexes { plan: store.Index<(Text, Text)>, revision: store.Index<(Text, Text, Int)> }
 
 pub ReportIndexes is store.Indexes<(Text, Text), Private<Report>> {
   fn add_keys(edit self, key: (Text, Text), stored: Private<Report>) {
-    @plan.add((key.0, stored.read_for_index(@plan).plan_id))
+    report = stored.read_for_index(@plan)
+    @plan.add((key.0, report.plan_id))
+    @revision.add((key.0, report.plan_id, report.revision))
   }
 }
 
@@ -106,12 +108,20 @@ pub State is saved_state.Stored {
     kept_own_revisions = tx.keeps_rule("a coordinator adds only their own revisions", own_revisions)
     proved require kept_own_revisions
 
-    revisions_fixed = revisions.all_changes(before.revisions, ((owner, id, _), was, now) => {
-      was is none or (now is none and not plans.has((owner, id)))
+    // The other rules keep a change to its user's own plans and reports.
+    reader = private_rows.read_as(tx.user_id)
+
+    revisions_fixed = revisions.all_changes(before.revisions, ((owner, id, number), was, now) => {
+      is_taken_back = number > 1
+        and before.plans.get((owner, id))?.read(reader)?.revision == number
+        and plans.get((owner, id))?.read(reader)?.revision == number - 1
+      was is none or (now is none and (is_taken_back or not plans.has((owner, id))))
     })
 
-    kept_revisions_fixed =
-      tx.keeps_rule("a revision stays as it is for as long as its plan exists", revisions_fixed)
+    kept_revisions_fixed = tx.keeps_rule(
+      "a revision stays as it is until it's taken back or its plan is deleted",
+      revisions_fixed,
+    )
     proved require kept_revisions_fixed
 
     few_revisions = revisions.all_changes(before.revisions, ((owner, _, _), _, now) => {
@@ -134,9 +144,6 @@ pub State is saved_state.Stored {
       )
     kept_own_reports = tx.keeps_rule("a coordinator changes only their own reports", own_reports)
     proved require kept_own_reports
-
-    // The rules above keep a change to its user's own reports.
-    reader = private_rows.read_as(tx.user_id)
 
     reports_fixed = reports.all_changes(before.reports, (_, was, now) => {
       earlier = was?.read(reader) else return true
@@ -169,6 +176,16 @@ pub State is saved_state.Stored {
 
     kept_keeps_plan = tx.keeps_rule("a plan is kept while it has reports", keeps_plan)
     proved require kept_keeps_plan
+
+    // The rule above covers a deleted plan's revisions.
+    keeps_revision = revisions.all_changes(before.revisions, (key, _, now) => {
+      now is not none
+        or not plans.has((key.0, key.1))
+        or reports.count_by(it => it.revision, key) == 0
+    })
+
+    kept_keeps_revision = tx.keeps_rule("a revision is kept while it has reports", keeps_revision)
+    proved require kept_keeps_revision
 
     tx.guard_rule(
       "a coordinator has at most 100 reports",

@@ -5,11 +5,17 @@ import ./plan { Channel }
 // Returns whether the rules let `user_id` make this edit, starting from a State in which Ann has
 // the plan "p", with the pending report "new" and the finished report "done".
 fn is_allowed(user_id: Str, make_edit: fn(edit State)) -> Bool {
+  is_allowed_after(_ => {}, user_id, make_edit)
+}
+
+// The same, with `set_up` added to the starting State.
+fn is_allowed_after(set_up: fn(edit State), user_id: Str, make_edit: fn(edit State)) -> Bool {
   var before = State {}
   add_plan(edit before, "ann", "p")
   put_report(edit before, "ann", "new", pending)
   put_report(edit before, "ann", "done", finished)
   put_chunk(edit before, "ann", "done", 0)
+  set_up(edit before)
   var after = copy before, tx = saved_state.fake_tx(user_id, Moment.epoch())
   make_edit(edit after)
   saved_state.run_rules(before, after, edit tx)
@@ -53,11 +59,56 @@ test "a coordinator changes only their own plans" {
   expect not is_allowed("bo", state => state.revisions.put(("bo", "q", 1), anns))
 }
 
-test "a revision stays as it is for as long as its plan exists" {
+test "a revision stays as it is until it's taken back or its plan is deleted" {
   encore = Private("ann", plan_named("Encore"))
   expect is_allowed("ann", state => state.revisions.put(("ann", "p", 2), encore))
   expect not is_allowed("ann", state => state.revisions.put(("ann", "p", 1), encore))
   expect not is_allowed("ann", state => state.revisions.remove(("ann", "p", 1)))
+}
+
+fn set_latest(edit state: State, revision: Int) {
+  state.plans.put(("ann", "p"), Private("ann", PlanHead { name: "Gala", revision }))
+}
+
+fn revise_twice(edit state: State) {
+  for revision in 2..=3 {
+    state.revisions.put(("ann", "p", revision), Private("ann", plan_named("Gala")))
+  }
+
+  set_latest(edit state, 3)
+}
+
+fn take_back(edit state: State, removed: Int, latest: Int) {
+  state.revisions.remove(("ann", "p", removed))
+  set_latest(edit state, latest)
+}
+
+test "only its owner takes back a revision, and only from the latest to the one before it" {
+  (user_id, removed, latest) = (each("ann", "bo", ""), each(1..=3), each(0..=3))
+  expect is_allowed_after(revise_twice, user_id, state => take_back(edit state, removed, latest))
+    == (user_id == "ann" and removed == 3 and latest == 2)
+}
+
+test "a plan's only revision isn't taken back" {
+  expect not is_allowed_after(
+    state => state.reports.clear(),
+    "ann",
+    state => take_back(edit state, 1, 0),
+  )
+}
+
+test "a revision is kept while it has reports" {
+  revision = each(2, 3)
+  is_removable = is_allowed_after(
+    state => {
+      revise_twice(edit state)
+      put_report(edit state, "ann", "r", Report { ..each(pending, finished), revision })
+    },
+    "ann",
+    state => take_back(edit state, 3, 2),
+  )
+
+  expect is_removable == (revision != 3)
 }
 
 test "a coordinator has at most 10,000 revisions" {
