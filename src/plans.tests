@@ -1,5 +1,5 @@
 import tasks
-import server/scenarios { TestClient, kill, start }
+import server/scenarios { TestClient, kill, set_disk_fault, start }
 import ./main
 import ./scenes { finished_report, gala, sign_up }
 
@@ -213,5 +213,104 @@ test "an upload can be taken back once its own reports have been deleted" {
     expect ann.delete("/reports/{report_id}").status() == 204
     expect ann.delete("/plans/{id}/revisions/2").status() == 204
     expect readings(ann, id) == before
+  })
+}
+
+test "a pending report keeps its revision, and is finished" {
+  scenarios.run(main.main, () => {
+    ann = sign_up("ann")
+    id = plan_with(ann, ["One", "Two"])
+    set_disk_fault(:slow(1s))
+    report = "/reports/{ann.post("/plans/{id}/reports", third_order).text_at("id")}"
+    expect ann.get(report).text_at("status") == "pending"
+    expect ann.delete("/plans/{id}/revisions/2").text_at("error") == "has_reports"
+    set_disk_fault(:ok)
+    expect scenarios.becomes_true(1m, () => ann.get(report).text_at("status") == "ready")
+    expect_one_row(ann, ann.get(report), 499_600_000, 50_000)
+  })
+}
+
+test "sending it twice at the same time takes back one upload" {
+  scenarios.run(main.main, () => {
+    ann = sign_up("ann")
+    id = plan_with(ann, ["One", "Two", "Three"])
+    statuses = simulate(only: [], () => tasks.map_index(2, _ => {
+      ann.delete("/plans/{id}/revisions/3").status()
+    }))
+
+    expect statuses.sorted() == [204, 404]
+    expect_latest(ann, id, "Two", 2)
+  })
+}
+
+test "an upload that comes as another is taken back is kept, and leaves no hole" {
+  scenarios.run(main.main, () => {
+    ann = sign_up("ann")
+    id = plan_with(ann, ["One", "Two"])
+    replies = simulate(only: [], () => tasks.map_index(2, i => {
+      if i == 0 { ann.delete("/plans/{id}/revisions/2") } else { ann.put("/plans/{id}", gala) }
+    }))
+
+    revision = replies[1].int_at("revision")
+    expect (replies[0].status(), revision) is (204, 2) | (409, 3)
+    expect_latest(ann, id, "Gala", revision)
+    expect ann.get("/plans/{id}/revisions/{revision - 1}").status() == 200
+  })
+}
+
+test "a report that's asked for as an upload is taken back gets a revision that stays" {
+  scenarios.run(main.main, () => {
+    ann = sign_up("ann")
+    id = plan_with(ann, ["One", "Two"])
+    replies = simulate(only: [], () => tasks.map_index(2, i => {
+      if i == 0 {
+        ann.delete("/plans/{id}/revisions/2")
+      } else {
+        ann.post("/plans/{id}/reports", third_order)
+      }
+    }))
+
+    expect (replies[0].status(), replies[1].int_at("revision")) is (204, 1) | (409, 2)
+    report = "/reports/{replies[1].text_at("id")}"
+    expect scenarios.becomes_true(1m, () => ann.get(report).text_at("status") == "ready")
+    expect_one_row(ann, replies[1], 499_600_000, 50_000)
+  })
+}
+
+test "whatever fails, an upload is taken back whole or not at all" {
+  set_time_limit(5m)
+  scenarios.run(main.main, () => {
+    ann = sign_up("ann")
+    id = plan_with(ann, ["One", "Two"])
+    before = readings(ann, id)
+    expect ann.put("/plans/{id}", wrong_file).status() == 200
+    uploaded = readings(ann, id)
+
+    reply = simulate(() => ann.delete("/plans/{id}/revisions/3"))
+    is_taken_back = readings(ann, id) == before
+    if not is_taken_back {
+      expect reply.end is not :status(204) and readings(ann, id) == uploaded
+    }
+
+    expect ann.delete("/plans/{id}/revisions/3").status() == if is_taken_back { 404 } else { 204 }
+    expect readings(ann, id) == before
+  })
+}
+
+test "a repeat with an idempotency key neither restores an upload nor takes back the next" {
+  scenarios.run(main.main, () => {
+    ann = sign_up("ann")
+    id = plan_with(ann, ["One"])
+    uploader = ann.with_header("idempotency-key", "a")
+    taker = ann.with_header("idempotency-key", "b")
+    for _ in 0..2 {
+      expect uploader.put("/plans/{id}", wrong_file).int_at("revision") == 2
+      expect taker.delete("/plans/{id}/revisions/2").status() == 204
+      expect_latest(ann, id, "One", 1)
+    }
+
+    expect ann.put("/plans/{id}", gala).status() == 200
+    expect taker.delete("/plans/{id}/revisions/2").status() == 204
+    expect_latest(ann, id, "Gala", 2)
   })
 }

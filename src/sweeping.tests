@@ -89,6 +89,21 @@ test "a plan can be deleted once its reports have been" with scenarios {
   })
 }
 
+test "an upload that's taken back leaves the disk, and the revision before it stays"
+    with scenarios {
+  scenarios.run(main.main, () => {
+    ann = sign_up("ann")
+    path = "/plans/{ann.post("/plans", gala).text_at("id")}"
+    first = ann.get(path).body
+    wrong_file = gala.replace("Gala", "Wrong file").replace("Desk", "Balcony")
+    expect ann.put(path, wrong_file).status() == 200
+    wait(each(0s, day * 2))
+    expect ann.delete("{path}/revisions/2").status() == 204
+    expect_erased(["Wrong file", "Balcony"])
+    expect ann.get(path).body == first
+  })
+}
+
 test "a report that's deleted while it's computed stays deleted" with scenarios {
   scenarios.run(main.main, () => {
     ann = sign_up("ann")
