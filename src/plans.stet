@@ -6,6 +6,7 @@ import server/private_rows { Private }
 import server/verbs { Verbs }
 import ./access { Viewer }
 import ./plan { Channels, Name, Plan, by_name }
+import ./saved
 import ./state { PlanHead, State, database }
 
 pub fn add_routes(edit router: http.Router<Text>) {
@@ -52,10 +53,13 @@ fn create(caller: SignedIn<Text>, request: Request, upload: Upload) -> Response 
 fn revise(caller: SignedIn<Text>, request: Request, id: Str, upload: Upload) -> Response {
   new = upload.to_plan()
   database.write(request, caller, (state, tx) => {
-    viewer = access.writer_for(tx)
-    latest = access.plan_head(state, viewer, id).revision
-    http.json_of(200, save_revision(edit state, viewer, id, latest + 1, new))
+    http.json_of(200, add_revision(edit state, access.writer_for(tx), id, new))
   })
+}
+
+fn add_revision(edit state: State, viewer: Viewer, id: Str, new: Plan) -> PlanSummary {
+  latest = access.plan_head(state, viewer, id).revision
+  save_revision(edit state, viewer, id, latest + 1, new)
 }
 
 fn save_revision(
@@ -81,6 +85,19 @@ fn take_back(caller: SignedIn<Text>, request: Request, id: Str, revision: Int) -
 // The revision isn't left for the sweeper, since its number and its place in the quota are free at
 // once.
 fn remove_revision(edit state: State, viewer: Viewer, id: Str, revision: Int) {
+  claim succeeds
+    == (saved.plan_head(old state, viewer.owner(), id)?.revision == revision
+      and revision > 1
+      and saved.revision(old state, viewer.owner(), id, revision) is not none
+      and saved.revision(old state, viewer.owner(), id, revision - 1) is not none
+      and (old state).reports.count_by(it => it.revision, (viewer.owner(), id, revision)) == 0)
+
+  claim if fails { identical(state, old state) }
+  claim if succeeds {
+    saved.plan_head(state, viewer.owner(), id)?.revision == revision - 1
+      and saved.revision(state, viewer.owner(), id, revision) is none
+  }
+
   owner = viewer.owner()
   _ = access.revision(state, viewer, id, revision)  // This fails unless the viewer has it.
   if revision != access.plan_head(state, viewer, id).revision {
@@ -99,6 +116,20 @@ fn remove_revision(edit state: State, viewer: Viewer, id: Str, revision: Int) {
   name = access.revision(state, viewer, id, revision - 1).name
   state.revisions.remove((owner, id, revision))
   state.plans.put((owner, id), Private(owner, PlanHead { name, revision: revision - 1 }))
+}
+
+// Proves that taking back an upload leaves every row as it was before it. Nothing calls this.
+pub fn upload_and_take_back(edit state: State, viewer: Viewer, id: Str, new: Plan) {
+  claim if succeeds and saved.has_each_latest(old state) {
+    identical(state, State { ..old state, plans: state.plans, revisions: state.revisions })
+      and every key: (Text, Text) { identical(state.plans.row(key), (old state).plans.row(key)) }
+      and every key: (Text, Text, Int) {
+        identical(state.revisions.row(key), (old state).revisions.row(key))
+      }
+  }
+
+  uploaded = add_revision(edit state, viewer, id, new)
+  remove_revision(edit state, viewer, id, uploaded.revision)
 }
 
 fn delete(caller: SignedIn<Text>, request: Request, id: Str) -> Response {

@@ -3,11 +3,15 @@
 import server/private_rows { Private }
 import ./plan { Plan }
 import ./product { NearMiss }
-import ./state { Chunk, Report, State, chunk_rows }
+import ./state { Chunk, PlanHead, Report, State, chunk_rows }
 
 // What's in a row, if it belongs to `owner`.
 spec fn opened<T: Copy + Owned>(stored: Private<T>?, owner: Str) -> T? {
   (try stored).read(private_rows.read_as(owner))
+}
+
+pub spec fn plan_head(state: State, owner: Str, id: Str) -> PlanHead? {
+  opened(state.plans.row((owner, id)), owner)
 }
 
 pub spec fn report(state: State, owner: Str, id: Str) -> Report? {
@@ -16,6 +20,15 @@ pub spec fn report(state: State, owner: Str, id: Str) -> Report? {
 
 pub spec fn revision(state: State, owner: Str, plan_id: Str, number: Int) -> Plan? {
   opened(state.revisions.row((owner, plan_id, try Int.of(number))), owner)
+}
+
+// Every plan has its latest revision, and is listed with the name that it has there.
+pub spec fn has_each_latest(state: State) -> Bool {
+  every key: (Text, Text) {
+    if plan_head(state, key.0, key.1) is some(head) {
+      revision(state, key.0, key.1, head.revision)?.name == head.name
+    }
+  }
 }
 
 // Every report's plan is still there, and so is the revision that it was asked for.
@@ -68,7 +81,7 @@ pub spec fn has_whole_runs(state: State) -> Bool {
 }
 
 pub proof fn new_state_is_valid() {
-  claim has_each_revision(State {}) and has_whole_runs(State {})
+  claim has_each_latest(State {}) and has_each_revision(State {}) and has_whole_runs(State {})
 }
 
 // The row that's saved at this place in one of a report's runs.

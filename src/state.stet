@@ -195,6 +195,8 @@ pub State is saved_state.Stored {
 
     // Only tests skip the proofs, since package.stet lets no route do it.
     if not tx.skips_proof {
+      proved require if saved.has_each_latest(before) { saved.has_each_latest(after) }
+
       proved require if saved.has_each_revision(before) {
         has_revision and saved.has_each_revision(after)
       }
