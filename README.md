@@ -84,6 +84,21 @@ That download has what B does to P:
 
 A name has to be exactly as it is in the report's revision. A page's `row_count` counts all the matching rows. Send the same `receiver` and `transmitter` with its cursor.
 
+## Taking back an upload
+
+If revision 2 was the wrong file:
+
+    curl -X DELETE 127.0.0.1:8080/plans/PLAN_ID/revisions/2 -H "$auth"
+
+The plan is then as it was before that upload, and revision 1's reports are no longer outdated. The next upload gets the number 2, and the one that you took back no longer counts towards your 10,000 revisions. You can go on in this way, back to revision 1.
+
+| Refusal | Why |
+|-|-|
+| 404 | You have no such plan or revision, or have already taken it back |
+| 409 `not_latest` | The plan has a later revision |
+| 409 `only_revision` | It's the plan's only one. Delete the plan instead |
+| 409 `has_reports` | You asked for a report on that revision. Delete the report first |
+
 ## Routes
 
 | Route | What it does |
@@ -92,7 +107,7 @@ A name has to be exactly as it is in the report's revision. A page's `row_count`
 | `POST /plans`, `PUT /plans/:id` | Uploads a plan, or its next revision |
 | `GET /plans?cursor=&limit=` | Lists your plans |
 | `GET /plans/:id`, `GET /plans/:id/revisions/:revision` | Shows the latest revision, or any other |
-| `DELETE /plans/:id/revisions/:revision` | Takes back the latest upload, so that the revision before it is the latest again. Gets 409 `not_latest` for an earlier revision, `only_revision` for a plan's only one, and `has_reports` until you've deleted that revision's reports |
+| `DELETE /plans/:id/revisions/:revision` | Takes back the latest upload |
 | `POST /plans/:id/reports` | Asks for a report, given `max_order`, `margin_hz` and optionally `max_order_by_contributors` or a `revision` other than the latest |
 | `GET /plans/:id/reports`, `GET /reports/:id` | Shows `status` (`pending`, `ready` or `failed`), `row_count` or `failure`, `revision` and `is_outdated` |
 | `GET /reports/:id/summary` | Sums up the rows of each receiver and transmitter |
@@ -130,9 +145,16 @@ Proved about reading one, provided that the saved rows are those that were compu
 
 These stop at `Ready.narrow` and `Listing.page` in src/rows.stet, and at the `Summary` in src/summary.stet. That the routes pass them the request's names, cursor, ranking and limit, and the JSON, CSV and gzip that they make of the answer, are only tested. That includes the names on a summary's entries, their order and its total `row_count`.
 
+Proved about taking back an upload:
+- It's accepted just when the revision is your plan's latest, has another before it and has no reports. It's then gone, and the one before it is the latest. A refusal changes nothing.
+- Uploading a revision and taking it back leaves every saved plan, revision and report as it was.
+- No route or job leaves a plan without its latest revision, or listed under another name than that revision's.
+
+The first two stop at `remove_revision` in src/plans.stet. That the route passes it the request's plan and number, which refusal you get, and what the other routes show afterwards are only tested.
+
 Proved of every route and job, and checked again on every change to the data:
 - Only its owner can add, edit or delete a plan or a report.
-- A revision is never edited, and is kept for as long as its plan is. A plan is kept while it has reports, so a report's revision is always there.
+- A revision is never edited. It's kept until its plan is deleted, or goes back from it to the one before. A plan or a revision is kept while it has reports, so a report's revision is always there.
 - A report keeps its revision and its settings. Once it's finished, its outcome and its rows stay as they are until it's deleted.
 
 Proved about privacy:
@@ -143,15 +165,16 @@ Checked at run time:
 - A report is only marked ready once it has every row that its count promises. Each batch is tested for a gap, and each group's end before the report is marked. It's proved that those tests are enough, and that no route or job gets round them.
 - The limits of 100 reports and 10,000 revisions.
 
-That a report's revision is there, and that it has every row, are proved for data that began as an empty folder. Nothing goes back over what an earlier version saved.
+That a report's revision is there, that it has every row, and that a plan has its latest revision's name are proved for data that began as an empty folder. Undoing an upload rests on the last of those. Nothing goes back over what an earlier version saved.
 
 Only tested:
 - That a valid request is accepted and a bad list of orders isn't, that a report of over a million rows fails, and the count of products that decides whether a report is refused.
 - Paging through a whole report and downloading it, from end to end, including on a million rows. Also that a cursor is refused with another report, receiver or transmitter, and that the order of an upload makes no difference.
 - That a report and a cursor from before summaries and narrowing still work.
+- That an upload is taken back whole or not at all despite crashes and other requests at the same time, that this frees its place among the 10,000, and that it works on an older build's plans.
 - That a summary or a narrowed page of a million rows takes under two seconds, and that one coordinator's don't hold up another's.
 - That an accepted report is finished despite crashes, power failures and a full disk, including a crash between two batches of its rows.
 - That no route lets an outsider tell that a coordinator has a plan, a second revision or a report.
-- That a deleted plan's revisions and a deleted report's rows leave the disk, and that a download breaks off if its report is deleted.
+- That a deleted plan's revisions, an upload that was taken back and a deleted report's rows leave the disk, and that a download breaks off if its report is deleted.
 - That a CSV row's receiver and product can be read back, whatever the names are.
 - That downloads and pages which nobody reads leave enough memory for a large report, with up to 40 coordinators holding them open, and that a deleted report's search holds up no other.
