@@ -32,6 +32,7 @@ pub fn save(
 
   owner = viewer.owner()
   for i in 0..rows.size.ceil_div(chunk_rows) {
+    // No chunk opens a gap, which `State.rules` relies on.
     invariant if saved.has_no_gaps(old state) { saved.has_no_gaps(state) }
 
     invariant first_chunk + i == 0

@@ -49,6 +49,7 @@ fn sum_up(state: State, viewer: Viewer, report: Ready) -> Summary {
 
   var summary = Summary(report.plan)
   for run, size in report.run_sizes {
+    // The summary has just the rows of the earlier runs.
     invariant every ranked: List<List<NearMiss>> {
       if report.has_runs(state, viewer, ranked) { summary.rows == rows_of(ranked[..run]) }
     }
