@@ -122,50 +122,52 @@ Frequencies are whole hertz, up to 3 THz. A plan has up to 1,000 transmitters an
 
 ## What's proved, and what isn't
 
-The proofs cover calls that return, so they don't rule out a panic. They trust the store and sign-in.
+The proofs trust the store and sign-in. They don't rule out a panic, or a refusal except where they say so.
+
+They also stop short of HTTP. It's only tested that a route passes on what you sent, such as a plan's channels, a report's settings, a revision's number or a cursor, and that it turns the answer into the right JSON, CSV or gzip.
 
 Proved about computing a report:
 - Putting an upload's channels in order of name loses none, and is refused just when two share a name.
 - A report's job loads that report's own revision and settings.
-- A search that finishes lists each near miss exactly once for each receiver that it's near, and nothing else. No row breaks the chosen limits on order and contributors, or is beyond the margin, and each has the right frequency, width, offset and gap. src/definition.stet says what that means.
+- A search that finishes lists each near miss exactly once for each receiver that it's near, and nothing else. No row breaks the chosen limits on order and contributors, or is beyond the margin, and each has the right frequency, width, offset and gap.
 - A search fails only if the plan has over a million near misses.
-- Grouping and sorting the rows for storage loses and repeats none, and leaves each group in ranked order. Each ranking is a total order on products and receivers, so no two rows tie.
+- Sorting the rows for storage loses and repeats none. No two rows tie in either ranking.
 - A batch of rows is saved at the place that it's given.
 
-That the job searches what it loaded, gives each batch the right place and records the right sizes is only tested.
+Products start at order 2, so a transmitter that sits directly on a receiver isn't a near miss. src/definition.stet has the exact meaning. It's only tested that the job joins these steps up, so that the rows it saves, and their count, are those of the plan and settings that it loaded.
 
-Proved about reading one, provided that the saved rows are those that were computed:
-- A name picks out just the receiver or transmitter that has it, and is refused only if the plan has none.
-- At the start, every matching near miss is unread, and nothing else is. A page takes its rows from those that are unread, and leaves just the rest, so none is skipped or repeated, whichever rankings you use on the way.
-- A page is in ranked order, and no unread row ranks ahead of any on it. It has as many rows as you asked for unless it's the last, and the last leaves none unread.
-- A cursor's text reads back as the same place, and no text gives a place outside the report.
+Proved about reading a report, provided that its rows were saved correctly:
 - A report is read along with its own revision of the plan.
+- A name picks out just the receiver or transmitter that has it, and is refused only if the plan has none.
+- Paging gives you each matching row exactly once, and nothing else, even if you change ranking on the way.
+- Each page has the best of the rows that you haven't had yet, in ranked order. It has as many as you asked for, unless it's the last.
+- A page's cursor takes you on from where that page ended, and no cursor can point outside the report.
+- In a summary, each channel's `row_count`, `hit_count`, `lowest_order` and `smallest_gap_hz` are those of its rows. A transmitter clears just the receivers that have rows, and would have none without it.
 
-- A summary adds up each saved row once. Each channel's `row_count`, `hit_count`, `lowest_order` and `smallest_gap_hz` are those of its rows, and a transmitter clears just the receivers that have rows, and none without it.
-
-These stop at `Ready.narrow` and `Listing.page` in src/rows.stet, and at the `Summary` in src/summary.stet. That the routes pass them the request's names, cursor, ranking and limit, and the JSON, CSV and gzip that they make of the answer, are only tested. That includes the names on a summary's entries, their order and its total `row_count`.
+The names on rows and on a summary's entries, the order of those entries, and the total `row_count` of a page or a summary are only tested.
 
 Proved about taking back an upload:
-- It's accepted just when the revision is your plan's latest, has another before it and has no reports. It's then gone, and the one before it is the latest. A refusal changes nothing.
-- Uploading a revision and taking it back leaves every saved plan, revision and report as it was.
-- No route or job leaves a plan without its latest revision, or listed under another name than that revision's.
+- It's allowed just when the revision is your plan's latest, has another before it and has no reports. It's then gone, and the one before it is the latest. A refusal changes nothing.
+- Uploading a revision and taking it straight back leaves every saved plan, revision and report as it was. †
+- No route or job leaves a plan without its latest revision, or listed under another name than that revision's. †
 
-The first two stop at `remove_revision` in src/plans.stet. That the route passes it the request's plan and number, which refusal you get, and what the other routes show afterwards are only tested.
+Which refusal you get, and what the other routes show afterwards, are only tested.
 
 Proved of every route and job, and checked again on every change to the data:
 - Only its owner can add, edit or delete a plan or a report.
-- A revision is never edited. It's kept until its plan is deleted, or goes back from it to the one before. A plan or a revision is kept while it has reports, so a report's revision is always there.
+- A revision is never edited. It's kept until it's taken back or its plan is deleted.
+- A plan or a revision is kept while it has reports, so a report's revision is always there. †
 - A report keeps its revision and its settings. Once it's finished, its outcome and its rows stay as they are until it's deleted.
 
 Proved about privacy:
-- A saved row can only be opened for its owner, or by the store's own rules.
-- Looking up a plan, a revision or a report by its id gives the same answer, or the same refusal, whatever plans, revisions and reports anyone else has. That leaves out lists, chunks of rows, writes and timing.
+- What's in a plan, a revision or a report can only be read on its owner's behalf. That doesn't cover their ids, or how many there are.
+- Looking up a plan, a revision or a report by its id gives the same answer, or the same refusal, whatever plans, revisions and reports anyone else has. That doesn't cover lists, reading a report's rows, writes, or how long a reply takes.
 
 Checked at run time:
-- A report is only marked ready once it has every row that its count promises. Each batch is tested for a gap, and each group's end before the report is marked. It's proved that those tests are enough, and that no route or job gets round them.
+- A report is only marked ready once it has every row that its count promises. Its rows are checked for gaps as they're saved. It's proved that those checks are enough, and that no route or job gets round them. †
 - The limits of 100 reports and 10,000 revisions.
 
-That a report's revision is there, that it has every row, and that a plan has its latest revision's name are proved for data that began as an empty folder. Undoing an upload rests on the last of those. Nothing goes back over what an earlier version saved.
+† The proof shows that this holds in a new data folder, and that this version keeps it true. Data that an earlier version saved is assumed to be sound, and isn't checked.
 
 Only tested:
 - That a valid request is accepted and a bad list of orders isn't, that a report of over a million rows fails, and the count of products that decides whether a report is refused.
