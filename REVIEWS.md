@@ -1,5 +1,26 @@
 # Reviews
 
+## 2027-01-07, of 24237ff
+No new bug. This review looked where the one below didn't. The code hasn't changed since, so that one's bug and questions still stand.
+
+### For the owner to decide
+- **On a nearly full disk, what's deleted isn't erased in a day,** though NOTES.md's rule 10 makes no exception. Ask for large reports until one stays pending, and then delete a plan, which gets 204. Its receiver's name was still in the data files 48 hours later, although uploads had been accepted again since hour 16. Only the log said so: "removed data hasn't been erased yet". It was gone within hours of adding room, or of deleting eight reports. The full disk and the hours were simulated, as described below.
+- **Paging through a narrowed report is slow,** since each page reads the whole report, as NOTES.md says. Take 1,000 transmitters, 1 kHz apart from 500 MHz, one receiver R at 600 MHz, and `{"max_order": 2, "margin_hz": 2000000000}`. The million rows take 14 s in pages of 100. With `receiver=R` they're the same rows, but the first 200 pages took 19 s, so all 10,000 would take about 16 minutes. With `limit=5000` they take 26 s, and as CSV 1 s.
+- **An unknown name in a query is ignored,** though one in a body gets 400. So `rows?reciever=X` gives every row, and `POST /plans/:id/reports?revision=7` reports on the latest revision. The replies do show the real receivers and revision.
+
+### What was tried, on the built server
+For the first three, a wrapper failed the server's writes at a rough size limit, or moved its clocks. No real disk was filled.
+- **A full disk,** during a report and then a crash. Reads and logins went on. Deletions did too, until the ninth in a row got 507. Uploads worked again 50 s after the deletions. The pending report was finished once there was room, and its download matched an undisturbed one's.
+- **Erasure,** beside 20 million rows. A deleted plan left the files within six hours of running. A server that's only run for 30 s at a time hadn't erased it after two days.
+- **The clock set back a day** during a report, which was still finished.
+- **The limits:** 10,000 revisions of the largest plan, with a take-back, a restart and a deletion that freed the space. Also 10,000 plans, listed page by page, and then deleting their account with 100 reports.
+- **Reading while the store is rewritten:** 1,300 pages, summaries and downloads of order 15 from 12 clients, while 185 reports of 642,000 rows were computed and 144 deleted. Each reply matched the one from an idle server.
+- **The largest replies:** pages of 10 MB, 32 at once, with 100-byte names that compress badly or are all escapes.
+- **Downloads cut short** by a deletion, a shutdown or a kill, over HTTP/1.0 and 1.1. None ended as if it were whole. Also `HEAD`, ranges and refusing gzip.
+- **One to four cores,** with every worker busy. Small reports, summaries and logins stayed prompt.
+
+Not tried: backups, and the 429 after a download has waited ten minutes.
+
 ## 2027-01-07, of f3d34f7
 One small bug. No wrong row, lost data or panic turned up, and nobody could reach another's data.
 
