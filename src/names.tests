@@ -1,4 +1,4 @@
-import server/scenarios { Reply, anonymous }
+import server/scenarios { Reply, TestClient, anonymous, served_routes }
 import ./main
 import ./scenes { concert, concert_criteria, finished_report, gala, sign_up }
 
@@ -55,5 +55,131 @@ test "a report is read with just the names that each route takes, however they'r
       page = ann.get("{report}/rows?{query}")
       expect page.status() == 200 and page.int_at("row_count") == 2
     }
+  })
+}
+
+// Every other route is for plans or reports, including any that's added later.
+const other_paths: [Str] = ["/join", "/login", "/logout", "/me", "/healthz"]
+
+// These are from README.md's table of routes.
+table names_taken(route: Str) -> List<Text> {
+  "GET /plans"                => ["cursor", "limit"]
+  "GET /reports/:id/rows"     => ["sort", "cursor", "limit", "receiver", "transmitter"]
+  "GET /reports/:id/rows.csv" => ["sort", "receiver", "transmitter"]
+  else                        => []
+}
+
+// Each has a name, and a query that sends it. The first five suit some route.
+const queries: List<(Text, Text)> = [
+  ("sort", "sort=order"),
+  ("cursor", "&cursor=&&"),
+  ("limit", "%6Cimit=1"),
+  ("receiver", "receiver=Desk"),
+  ("transmitter", "transmitter=A"),
+  ("x", "x=1"),
+  ("x", "&&x"),
+  ("id", "id="),
+  ("revision", "revision=1"),
+  ("Limit", "Limit=1"),
+  ("limit[]", "limit%5B%5D=1"),
+  ("a b", "a+b=1"),
+  ("%zz", "%zz=1"),
+  ("?limit", "?limit=1"),
+  ("\u{fffd}", "%ff=1"),
+]
+
+data Request { method: Text, pattern: Text, path: Text, body: Text }
+
+// Returns a request for each route, which would work by itself if the ids are the sender's.
+fn requests_for(plan_id: Str, report_id: Str, revision: Str) -> List<Request> {
+  routes = served_routes().filter(((_, pattern)) => not other_paths.has(pattern))
+  expect routes.size >= 14
+  routes.map(((method, pattern)) => Request {
+    method,
+    pattern,
+    path: pattern
+      .replace(":id", if pattern.starts_with("/reports") { report_id } else { plan_id })
+      .replace(":revision", revision),
+    body: match method {
+      "POST" | "PUT" => if pattern.ends_with("/reports") { third_order } else { gala }
+      else => ""
+    },
+  })
+}
+
+// Ann has Gala at revision 2, and a report on revision 1. So deleting the plan would get 409. The
+// other requests would get 404.
+fn with_each_request(try_it: fn(TestClient, Request, Bool)) {
+  scenarios.run(main.main, () => {
+    ann = sign_up("ann")
+    plan_id = ann.post("/plans", gala).text_at("id")
+    report_id = finished_report(ann, plan_id, third_order).text_at("id")
+    expect ann.put("/plans/{plan_id}", gala).status() == 200
+    lists = ["/plans", "/plans/{plan_id}/reports"]
+    before = lists.map(path => Text(ann.get(path).body))
+
+    for request in requests_for(plan_id, report_id, "2") { try_it(ann, request, true) }
+    for request in requests_for("missing", "missing", "latest") { try_it(ann, request, false) }
+    expect lists.map(path => Text(ann.get(path).body)) == before
+  })
+}
+
+test "each route takes the names that README.md gives it, and refuses any other" {
+  with_each_request((ann, request, is_found) => {
+    Request { method, pattern, path, body } = request
+    expect anonymous().call(method, "{path}?x=1", body).status() == 401
+    for (name, query) in queries {
+      reply = ann.call(method, "{path}?{query}", body)
+      if not names_taken("{method} {pattern}").has(name) {
+        expect_unknown(reply, name)
+      } else if is_found {
+        expect reply.status() == 200
+      }
+    }
+
+    // Nothing else that's in the request hides it, whether that's right or wrong.
+    for name in names_taken("{method} {pattern}") {
+      expect_unknown(ann.call(method, "{path}?{name}=0&x=1", body), "x")
+    }
+
+    expect_unknown(ann.call(method, "{path}?x=1", ""), "x")
+  })
+}
+
+test "no DELETE ignores what's in its body" {
+  with_each_request((ann, request, _) => {
+    if request.method != "DELETE" { return }
+    expect anonymous().call("DELETE", request.path, `{"x":1}`).status() == 401
+    for name in ["x", "id", "revision"] {
+      for value in ["2", "null", "\{}"] {
+        expect_unknown(ann.call("DELETE", request.path, "\{\"{name}\":{value}}"), name)
+      }
+    }
+
+    for body in ["revision=2", `{"revision":2`, `[{"revision":2}]`, "2"] {
+      expect ann.call("DELETE", request.path, body).status() == 400
+    }
+  })
+}
+
+test "a stray & isn't a name, and nor is an empty body" {
+  (query, body) = (each("?", "?&&"), each("", "\{}", " \{ }\n", "\n", "null"))
+  scenarios.run(main.main, () => {
+    ann = sign_up("ann")
+    plan_id = ann.post("/plans{query}", gala).text_at("id")
+    expect ann.put("/plans/{plan_id}{query}", gala).status() == 200
+    report = "/reports/{finished_report(ann, plan_id, third_order).text_at("id")}"
+    for path in [report, "/plans/{plan_id}/revisions/2", "/plans/{plan_id}"] {
+      expect ann.get("{path}{query}").status() == 200
+      expect ann.call("DELETE", "{path}{query}", body).status() == 204
+    }
+  })
+}
+
+test "the other routes still ignore a name that they don't take" {
+  scenarios.run(main.main, () => {
+    expect anonymous().get("/healthz?x=1").status() == 200
+    expect sign_up("ann").post("/logout?x=1", "").status() == 204
+    expect sign_up("bo").call("DELETE", "/me?x=1", `{"x":1}`).status() == 204
   })
 }
