@@ -2,6 +2,7 @@
 
 ## Open questions
 - **Should taking back an upload delete the reports that were asked for on it?** The ticket doesn't mention them. They can't outlive their revision (rule 5), since the next upload gets its number, and deleting them unasked could lose a report that's wanted, or one that's pending (rule 6). So for now such a revision gets 409 `has_reports` until I've deleted its reports, as a plan does.
+- **Should a `DELETE` with some other body, such as `revision=3` or `[3]`, be refused?** The ticket only speaks of names in a JSON body. Ignoring these could cost me a plan in the same way, so for now they get 400 `bad_request`. A blank body, `{}` and `null` are accepted.
 
 ## Rules that must always hold
 1. No near miss is left out. A report has every product that my limits on order and contributors allow and that comes within the margin of a receiver, once for each such receiver, or else it says that it failed.
@@ -17,6 +18,7 @@
 11. Every figure in a summary agrees with the report's rows.
 12. Once an upload is taken back, the plan reads just as it did before that upload.
 13. A request that's refused changes nothing.
+14. No route for plans or reports ignores a name in my query.
 
 ## Other rules
 - A product's band reaches half of its width to each side of its frequency, as a channel's does.
@@ -26,6 +28,7 @@
 - A `max_order_by_contributors` of null is the same as none, and a report that has none doesn't show the field.
 - Rows that tie on gap and order go by the size of their offset, then by their receiver's name, and then by their terms.
 - A plan's channels are kept in order of name, so the order of an upload makes no difference. Names are compared byte by byte, there and in a summary. No two transmitters may share a name, and nor may two receivers. A name has 1 to 100 bytes of printable text. A bandwidth may be 0.
+- A name in a query is percent-decoded and then has to match exactly. It counts even if it has no value, but a stray `&` isn't one. `unknown_name` comes after 401, and before 404 and 409.
 - Every `PUT` adds a revision, even if nothing has changed.
 - Only a plan's latest revision can be taken back, and the next upload gets its number. The refusals come in this order: 404, `not_latest`, `only_revision`, `has_reports`. A pending or failed report counts as one of the revision's reports.
 - The reply to a write with an `idempotency-key` is kept for a day, and an upload's has the plan's name. So that name can stay on the disk for up to two days, even if the plan is deleted or the upload is taken back. Repeating an upload with its key gets that reply, and doesn't bring the revision back.

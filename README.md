@@ -116,6 +116,8 @@ The plan is then as it was before that upload, and revision 1's reports are no l
 | `DELETE /reports/:id`, `DELETE /plans/:id` | Deletes a report, or a plan that has no reports |
 | `GET /healthz` | Says whether the server is up |
 
+A route for plans or reports takes only the names that its query has above. Any other gets 400 `unknown_name`, with that name as `field`, and changes nothing. So does an unknown name in the body of a `POST` or a `PUT`, and any name in the body of a `DELETE`, which should be empty or `{}`.
+
 `sort=closeness`, the default, ranks by gap and then order, and `sort=order` by order and then gap. You may change `sort` between pages and keep the cursor: the next page has the best of the rows that you haven't had yet. Pages and downloads are gzipped for clients that accept it.
 
 Frequencies are whole hertz, up to 3 THz. A plan has up to 1,000 transmitters and 1,000 receivers, and `max_order` is 2 to 15. A report that would have to try over a billion products is refused, which allows 1,000 transmitters at order 3, 93 at order 5, or 720 at order 5 with `[5, 5, 4]`. One with over a million rows fails, and is never cut short. NOTES.md has the smaller rules.
@@ -171,6 +173,7 @@ Checked at run time:
 
 Only tested:
 - That a valid request is accepted and a bad list of orders isn't, that a report of over a million rows fails, and the count of products that decides whether a report is refused.
+- That every route for plans and reports refuses a name that it doesn't take.
 - Paging through a whole report and downloading it, from end to end, including on a million rows. Also that a cursor is refused with another report, receiver or transmitter, and that the order of an upload makes no difference.
 - That a report and a cursor from before summaries and narrowing still work.
 - That an upload is taken back whole or not at all despite crashes and other requests at the same time, that this frees its place among the 10,000, and that it works on an older build's plans.

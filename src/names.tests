@@ -88,13 +88,13 @@ const queries: List<(Text, Text)> = [
   ("\u{fffd}", "%ff=1"),
 ]
 
-data Request { method: Text, pattern: Text, path: Text, body: Text }
+data Sample { method: Text, pattern: Text, path: Text, body: Text }
 
 // Returns a request for each route, which would work by itself if the ids are the sender's.
-fn requests_for(plan_id: Str, report_id: Str, revision: Str) -> List<Request> {
+fn requests_for(plan_id: Str, report_id: Str, revision: Str) -> List<Sample> {
   routes = served_routes().filter(((_, pattern)) => not other_paths.has(pattern))
   expect routes.size >= 14
-  routes.map(((method, pattern)) => Request {
+  routes.map(((method, pattern)) => Sample {
     method,
     pattern,
     path: pattern
@@ -109,7 +109,7 @@ fn requests_for(plan_id: Str, report_id: Str, revision: Str) -> List<Request> {
 
 // Ann has Gala at revision 2, and a report on revision 1. So deleting the plan would get 409. The
 // other requests would get 404.
-fn with_each_request(try_it: fn(TestClient, Request, Bool)) {
+fn with_each_request(try_it: fn(TestClient, Sample, Bool)) {
   scenarios.run(main.main, () => {
     ann = sign_up("ann")
     plan_id = ann.post("/plans", gala).text_at("id")
@@ -126,7 +126,7 @@ fn with_each_request(try_it: fn(TestClient, Request, Bool)) {
 
 test "each route takes the names that README.md gives it, and refuses any other" {
   with_each_request((ann, request, is_found) => {
-    Request { method, pattern, path, body } = request
+    Sample { method, pattern, path, body } = request
     expect anonymous().call(method, "{path}?x=1", body).status() == 401
     for (name, query) in queries {
       reply = ann.call(method, "{path}?{query}", body)

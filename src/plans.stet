@@ -1,10 +1,11 @@
 // The routes for a coordinator's plans.
 import error
 import json { Json }
-import server/http { Created, Reply, Request, Response, SignedIn }
+import server/http { Created, Reply, Request, Response }
 import server/private_rows { Private }
 import server/verbs { Verbs }
 import ./access { Viewer }
+import ./names { Coordinator, NoBody }
 import ./plan { Channels, Name, Plan, by_name }
 import ./saved
 import ./state { PlanHead, State, database }
@@ -42,17 +43,17 @@ data PlanReply is Json {
   receivers: Channels,
 }
 
-fn create(caller: SignedIn<Text>, request: Request, upload: Upload) -> Response {
+fn create(caller: Coordinator, request: Request, upload: Upload) -> Response {
   new = upload.to_plan()
-  database.write(request, caller, (state, tx) => {
+  database.write(request, caller.signed_in, (state, tx) => {
     viewer = access.writer_for(tx)
     Created(save_revision(edit state, viewer, tx.new_id(), 1, new)).respond()
   })
 }
 
-fn revise(caller: SignedIn<Text>, request: Request, id: Str, upload: Upload) -> Response {
+fn revise(caller: Coordinator, request: Request, id: Str, upload: Upload) -> Response {
   new = upload.to_plan()
-  database.write(request, caller, (state, tx) => {
+  database.write(request, caller.signed_in, (state, tx) => {
     http.json_of(200, add_revision(edit state, access.writer_for(tx), id, new))
   })
 }
@@ -75,8 +76,14 @@ fn save_revision(
   PlanSummary { id, name: new.name, revision }
 }
 
-fn take_back(caller: SignedIn<Text>, request: Request, id: Str, revision: Int) -> Response {
-  database.write(request, caller, (state, tx) => {
+fn take_back(
+  caller: Coordinator,
+  request: Request,
+  _body: NoBody,
+  id: Str,
+  revision: Int,
+) -> Response {
+  database.write(request, caller.signed_in, (state, tx) => {
     remove_revision(edit state, access.writer_for(tx), id, revision)
     http.empty(204)
   })
@@ -132,8 +139,8 @@ pub fn upload_and_take_back(edit state: State, viewer: Viewer, id: Str, new: Pla
   remove_revision(edit state, viewer, id, uploaded.revision)
 }
 
-fn delete(caller: SignedIn<Text>, request: Request, id: Str) -> Response {
-  database.write(request, caller, (state, tx) => {
+fn delete(caller: Coordinator, request: Request, _body: NoBody, id: Str) -> Response {
+  database.write(request, caller.signed_in, (state, tx) => {
     viewer = access.writer_for(tx)
     _ = access.plan_head(state, viewer, id)  // This fails unless the viewer has such a plan.
     if state.reports.count_by(it => it.plan, (viewer.owner(), id)) > 0 {
@@ -151,11 +158,11 @@ data Wanted is http.Query { cursor: Text = "", limit: PageSize = 50 }
 data PlanList { plans: List<PlanSummary>, next: Text? }
 PlanList is Json { writes_null = true }
 
-fn list(caller: SignedIn<Text>, request: Request, wanted: Wanted) -> PlanList {
+fn list(caller: Coordinator<Wanted>, request: Request) -> PlanList {
   database.read(request, state => {
-    viewer = access.viewer_for(caller)
+    viewer = access.viewer_for(caller.signed_in)
     rows = state.plans.all().under(viewer.owner())
-    page = rows.page(wanted.cursor, wanted.limit, ((_, id), stored) => {
+    page = rows.page(caller.query.cursor, caller.query.limit, ((_, id), stored) => {
       head = try viewer.read(stored)
       PlanSummary { id, name: head.name, revision: head.revision }
     })
@@ -164,15 +171,18 @@ fn list(caller: SignedIn<Text>, request: Request, wanted: Wanted) -> PlanList {
   })
 }
 
-fn show_latest(caller: SignedIn<Text>, request: Request, id: Str) -> PlanReply {
+fn show_latest(caller: Coordinator, request: Request, id: Str) -> PlanReply {
   database.read(request, state => {
-    viewer = access.viewer_for(caller)
+    viewer = access.viewer_for(caller.signed_in)
     reply_for(state, viewer, id, access.plan_head(state, viewer, id).revision)
   })
 }
 
-fn show_revision(caller: SignedIn<Text>, request: Request, id: Str, revision: Int) -> PlanReply {
-  database.read(request, state => reply_for(state, access.viewer_for(caller), id, revision))
+fn show_revision(caller: Coordinator, request: Request, id: Str, revision: Int) -> PlanReply {
+  database.read(request, state => {
+    viewer = access.viewer_for(caller.signed_in)
+    reply_for(state, viewer, id, revision)
+  })
 }
 
 fn reply_for(state: State, viewer: Viewer, id: Str, revision: Int) -> PlanReply {

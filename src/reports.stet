@@ -1,11 +1,12 @@
 // The routes that ask for a report, say how it's getting on, and delete it.
 import error
 import json { Json }
-import server/http { Accepted, Reply, Request, Response, SignedIn }
+import server/http { Accepted, Reply, Request, Response }
 import server/private_rows { Private }
 import server/verbs { Verbs }
 import ./access { Viewer }
 import ./computing { max_products, max_rows }
+import ./names { Coordinator, NoBody }
 import ./plan { Hertz }
 import ./product { Criteria, Order, OrderLimits, are_within, count_products }
 import ./runs
@@ -55,9 +56,9 @@ data ReportReply is Json {
 
 data ReportList is Json { reports: List<ReportReply> }
 
-fn create(caller: SignedIn<Text>, request: Request, id: Str, new: NewReport) -> Response {
+fn create(caller: Coordinator, request: Request, id: Str, new: NewReport) -> Response {
   criteria = new.to_criteria()
-  database.write(request, caller, (state, tx) => {
+  database.write(request, caller.signed_in, (state, tx) => {
     viewer = access.writer_for(tx)
     revision = new.revision else access.plan_head(state, viewer, id).revision
     check_size(access.revision(state, viewer, id, revision).transmitters.size, criteria)
@@ -81,9 +82,9 @@ fn check_size(transmitters: Size, criteria: Criteria) {
 }
 
 // A coordinator has few enough reports to list at once.
-fn list(caller: SignedIn<Text>, request: Request, id: Str) -> ReportList {
+fn list(caller: Coordinator, request: Request, id: Str) -> ReportList {
   database.read(request, state => {
-    viewer = access.viewer_for(caller)
+    viewer = access.viewer_for(caller.signed_in)
     _ = access.plan_head(state, viewer, id)  // This fails unless the viewer has such a plan.
     keys = state.reports.all_with_key(it => it.plan, (viewer.owner(), id)).keys()
     reports = keys.map(((_, report_id)) => {
@@ -94,15 +95,15 @@ fn list(caller: SignedIn<Text>, request: Request, id: Str) -> ReportList {
   })
 }
 
-fn show(caller: SignedIn<Text>, request: Request, id: Str) -> ReportReply {
+fn show(caller: Coordinator, request: Request, id: Str) -> ReportReply {
   database.read(request, state => {
-    viewer = access.viewer_for(caller)
+    viewer = access.viewer_for(caller.signed_in)
     reply_for(state, viewer, id, access.report(state, viewer, id))
   })
 }
 
-fn delete(caller: SignedIn<Text>, request: Request, id: Str) -> Response {
-  database.write(request, caller, (state, tx) => {
+fn delete(caller: Coordinator, request: Request, _body: NoBody, id: Str) -> Response {
+  database.write(request, caller.signed_in, (state, tx) => {
     viewer = access.writer_for(tx)
     _ = access.report(state, viewer, id)  // This fails unless the viewer has such a report.
     state.delete_report((viewer.owner(), id), tx.now)

@@ -11,6 +11,7 @@ import ./access { Viewer }
 import ./definition { wanted_rows }
 import ./filter { Filter }
 import ./matches { Matches }
+import ./names { Coordinator }
 import ./paging { Cursor, Page, has_sizes }
 import ./passes
 import ./plan { Plan }
@@ -163,9 +164,10 @@ data RowReply {
 data PageReply { revision: Int, row_count: Int, rows: List<RowReply>, next: Text? }
 PageReply is Json { writes_null = true }
 
-fn show_page(caller: SignedIn<Text>, request: Request, id: Str, wanted: Wanted) -> PageReply {
+fn show_page(caller: Coordinator<Wanted>, request: Request, id: Str) -> PageReply {
+  wanted = caller.query
   in_turn_if_narrowed(wanted.receiver, wanted.transmitter, () => {
-    read_page(caller, request, id, wanted)
+    read_page(caller.signed_in, request, id, wanted)
   })
 }
 
@@ -222,15 +224,10 @@ const columns: List<Text> = [
 
 // A download holds a batch of rows for as long as its client takes, which is far more memory than
 // the server's own limit on streams allows for. So a coordinator's downloads take turns.
-fn download(
-  caller: SignedIn<Text>,
-  edit out: http.Stream,
-  request: Request,
-  id: Str,
-  wanted: WantedDownload,
-) {
-  sent = slots.run_when_free("downloads of {caller.id}", () => downloads_per_owner, 10m, () => {
-    send_sheet(caller, edit out, request, id, wanted)
+fn download(caller: Coordinator<WantedDownload>, edit out: http.Stream, request: Request, id: Str) {
+  owner = caller.signed_in.id
+  sent = slots.run_when_free("downloads of {owner}", () => downloads_per_owner, 10m, () => {
+    send_sheet(caller.signed_in, edit out, request, id, caller.query)
   })
 
   if sent is none {

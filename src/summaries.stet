@@ -1,8 +1,9 @@
 // The route that sums up a finished report.
 import json { Json }
-import server/http { Request, SignedIn }
+import server/http { Request }
 import server/verbs { Verbs }
 import ./access { Viewer }
+import ./names { Coordinator }
 import ./passes
 import ./product { NearMiss }
 import ./rows { Ready, ready_report }
@@ -30,9 +31,9 @@ data SummaryReply is Json {
   transmitters: List<Entry>,
 }
 
-fn show(caller: SignedIn<Text>, request: Request, id: Str) -> SummaryReply {
+fn show(caller: Coordinator, request: Request, id: Str) -> SummaryReply {
   passes.in_turn(() => database.read(request, state => {
-    viewer = access.viewer_for(caller)
+    viewer = access.viewer_for(caller.signed_in)
     report = ready_report(state, viewer, id)
     reply_for(report, sum_up(state, viewer, report))
   }))
