@@ -1,7 +1,6 @@
 # Notes
 
 ## Open questions
-- **Should taking back an upload delete the reports that were asked for on it?** The ticket doesn't mention them. They can't outlive their revision (rule 5), since the next upload gets its number, and deleting them unasked could lose a report that's wanted, or one that's pending (rule 6). So for now such a revision gets 409 `has_reports` until I've deleted its reports, as a plan does.
 - **Should a `DELETE` with some other body, such as `revision=3` or `[3]`, be refused?** The ticket only speaks of names in a JSON body. Ignoring these could cost me a plan in the same way, so for now they get 400 `bad_request`. A blank body, `{}` and `null` are accepted.
 
 ## Rules that must always hold
@@ -30,7 +29,8 @@
 - A plan's channels are kept in order of name, so the order of an upload makes no difference. Names are compared byte by byte, there and in a summary. No two transmitters may share a name, and nor may two receivers. A name has 1 to 100 bytes of printable text. A bandwidth may be 0.
 - A name in a query is percent-decoded and then has to match exactly. It counts even if it has no value, but a stray `&` isn't one. `unknown_name` comes after 401, and before 404 and 409.
 - Every `PUT` adds a revision, even if nothing has changed.
-- Only a plan's latest revision can be taken back, and the next upload gets its number. The refusals come in this order: 404, `not_latest`, `only_revision`, `has_reports`. A pending or failed report counts as one of the revision's reports.
+- Only a plan's latest revision can be taken back, and the next upload gets its number. The refusals come in this order: 404, `not_latest`, `only_revision`, `has_reports`. A pending or failed report counts as one of the revision's reports, and taking back never deletes one.
+- A refused request doesn't use up its `idempotency-key`, so its repeat is a new request.
 - The reply to a write with an `idempotency-key` is kept for a day, and an upload's has the plan's name. So that name can stay on the disk for up to two days, even if the plan is deleted or the upload is taken back. Repeating an upload with its key gets that reply, and doesn't bring the revision back.
 - A report's rows and summary get 409 while it's pending or if it failed. A `receiver` or a `transmitter` is only looked up after that, so 404 and 409 come before its 400.
 - A cursor never expires. It gets 400 from any other report, and unless `receiver` and `transmitter` are as they were on its page.

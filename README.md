@@ -88,16 +88,19 @@ A name has to be exactly as it is in the report's revision. A page's `row_count`
 
 If revision 2 was the wrong file:
 
-    curl -X DELETE 127.0.0.1:8080/plans/PLAN_ID/revisions/2 -H "$auth"
+    curl -X DELETE 127.0.0.1:8080/plans/PLAN_ID/revisions/2 -H "$auth" -H "idempotency-key: undo-1"
 
 The plan is then as it was before that upload, and revision 1's reports are no longer outdated. The next upload gets the number 2, and the one that you took back no longer counts towards your 10,000 revisions. You can go on in this way, back to revision 1.
 
+**Send a new `idempotency-key` with each take-back, and the same one if you retry it.** Since the next upload gets the same number, the server can't otherwise tell a late repeat from a take-back that you mean. For a day after a take-back, a repeat with its key gets 204 and removes nothing, even after a restart. After that day, or without a key, it's a new request, and would take back your new revision 2 for good.
+
 | Refusal | Why |
 |-|-|
-| 404 | You have no such plan or revision, or have already taken it back |
+| 404 | You have no such plan or revision, or have taken it back and not uploaded since |
 | 409 `not_latest` | The plan has a later revision |
 | 409 `only_revision` | It's the plan's only one. Delete the plan instead |
 | 409 `has_reports` | You asked for a report on that revision. Delete the report first |
+| 409 `key_reused` | You used that key for a different request in the last day |
 
 ## Routes
 
@@ -177,6 +180,7 @@ Only tested:
 - Paging through a whole report and downloading it, from end to end, including on a million rows. Also that a cursor is refused with another report, receiver or transmitter, and that the order of an upload makes no difference.
 - That a report and a cursor from before summaries and narrowing still work.
 - That an upload is taken back whole or not at all despite crashes and other requests at the same time, that this frees its place among the 10,000, and that it works on an older build's plans.
+- That for a day, a take-back's repeat with its key removes nothing, even after a crash or a power failure.
 - That a summary or a narrowed page of a million rows takes under two seconds, and that one coordinator's don't hold up another's.
 - That an accepted report is finished despite crashes, power failures and a full disk, including a crash between two batches of its rows.
 - That no route lets an outsider tell that a coordinator has a plan, a second revision or a report.

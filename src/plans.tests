@@ -1,7 +1,7 @@
 import tasks
-import server/scenarios { TestClient, kill, set_disk_fault, start }
+import server/scenarios { TestClient, day, kill, power_loss, set_disk_fault, start, wait }
 import ./main
-import ./scenes { finished_report, gala, sign_up }
+import ./scenes { finished_report, gala, log_in, sign_up }
 
 with scenarios
 
@@ -312,5 +312,43 @@ test "a repeat with an idempotency key neither restores an upload nor takes back
     expect ann.put("/plans/{id}", gala).status() == 200
     expect taker.delete("/plans/{id}/revisions/2").status() == 204
     expect_latest(ann, id, "Gala", 2)
+  })
+}
+
+test "for a day, a take-back's repeat with its key removes nothing, even after a restart" {
+  (delay, loses_power) = (each(0s, day - 1m), each(false, true))
+  scenarios.run(main.main, () => {
+    ann = sign_up("ann")
+    id = plan_with(ann, ["Gala", "Wrong"])
+    second = "/plans/{id}/revisions/2"
+    expect ann.with_header("idempotency-key", "undo-1").delete(second).status() == 204
+    expect ann.put("/plans/{id}", gala.replace("Gala", "Right")).int_at("revision") == 2
+    if loses_power { power_loss() } else { kill() }
+    start([])
+    wait(delay)
+
+    for client in [ann, log_in("ann")] {
+      expect client.with_header("idempotency-key", "undo-1").delete(second).status() == 204
+      expect_latest(ann, id, "Right", 2)
+    }
+
+    expect ann.delete(second).status() == 204
+    expect_latest(ann, id, "Gala", 1)
+  })
+}
+
+test "a take-back's key is forgotten after a day, and isn't used up by a refusal" {
+  scenarios.run(main.main, () => {
+    ann = sign_up("ann")
+    id = plan_with(ann, ["Gala"])
+    taker = ann.with_header("idempotency-key", "undo-1")
+    expect taker.delete("/plans/{id}/revisions/2").status() == 404
+    for _ in 0..2 {
+      expect ann.put("/plans/{id}", wrong_file).int_at("revision") == 2
+      expect taker.delete("/plans/{id}/revisions/2").status() == 204
+      expect_latest(ann, id, "Gala", 1)
+      expect taker.delete("/plans/{id}/revisions/1").text_at("error") == "key_reused"
+      wait(day + 1m)
+    }
   })
 }
