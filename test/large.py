@@ -47,6 +47,20 @@ def channel(name, centre_hz, bandwidth_hz):
     return {"name": name.ljust(100, "x"), "centre_hz": centre_hz, "bandwidth_hz": bandwidth_hz}
 
 
+def spaced_plan(transmitter_count, step_hz, receiver_hz):
+    spaced = [channel(f"T{i}-", 500_000_000 + step_hz * i, 0) for i in range(transmitter_count)]
+    return {"name": "Show", "transmitters": spaced, "receivers": [channel("R", receiver_hz, 0)]}
+
+
+# These plans are for the other scripts.
+gala = {
+    "name": "Gala",
+    "transmitters": [channel("A", 500_000_000, 200_000), channel("B", 500_400_000, 200_000)],
+    "receivers": [channel("Desk", 500_000_000, 100_000)],
+}
+million = spaced_plan(1000, 1000, 600_000_000)
+million_criteria = {"max_order": 2, "margin_hz": 2_000_000_000}
+
 # 1,000 transmitters have 1,000,000 products of order 2, and all are within 2 GHz of the first
 # receiver. The others are much further away.
 transmitters = [channel(f"T{i}", 470_000_000 + i * i * 7919 % 200_000_000, i) for i in range(1000)]
@@ -163,8 +177,7 @@ def check_deletion_during_download(report):
 def check_chosen_mixes():
     """Products that are left out count towards neither the billion nor the million."""
     def reports_of(count):
-        spaced = [channel(f"T{i}-", 500_000_000 + 1000 * i, 0) for i in range(count)]
-        upload = {"name": "Show", "transmitters": spaced, "receivers": [channel("R", 500_000_000, 0)]}
+        upload = spaced_plan(count, 1000, 500_000_000)
         return f"/plans/{call('POST', '/plans', upload)['id']}/reports"
 
     forty, criteria = reports_of(40), {"max_order": 5, "margin_hz": 3_000_000_000}
