@@ -116,6 +116,57 @@ test "a coordinator has at most 10,000 revisions" {
   expect not is_allowed("ann", state => for i in 1..10_001 { add_plan(edit state, "ann", "{i}") })
 }
 
+fn add_revisions(edit state: State, owner: Str, id: Str, first: Int, latest: Int) {
+  state.plans.put((owner, id), Private(owner, PlanHead { name: "Gala", revision: latest }))
+  for revision in first..=latest {
+    state.revisions.put((owner, id, revision), Private(owner, plan_named("Gala")))
+  }
+}
+
+// `swept` is how many of its revisions have gone, if it's been deleted.
+data OtherPlan { owner: Text, revisions: Int, swept: Int? }
+
+fn other_plans() -> List<OtherPlan> {
+  fates: List<Int?> = [none, 0, 1, 3]
+  ["ann", "ann2"].flat_map(owner => {
+    [1, 3].flat_map(revisions => fates.map(swept => OtherPlan { owner, revisions, swept }))
+  })
+}
+
+// Returns how many revisions Ann can see of it.
+fn OtherPlan.add_to(self, edit state: State, id: Str) -> Int {
+  add_revisions(edit state, @owner, id, 1, @revisions)
+  swept = @swept else return if @owner == "ann" { @revisions } else { 0 }
+  state.delete_plan((@owner, id), Moment.epoch())
+  _ = state.revisions.remove_range(:under((@owner, id)), limit: swept)
+  0
+}
+
+fn can_upload(before: State, id: Str, revision: Int) -> Bool {
+  is_allowed_after(
+    state => state = copy before,
+    "ann",
+    state => add_revisions(edit state, "ann", id, revision, revision),
+  )
+}
+
+// This tries every pair of other plans, since a run is too slow for many to be drawn.
+test "an upload is refused just when the plans that I can see have 10,000 revisions" {
+  var nearly_full = State {}
+  add_revisions(edit nearly_full, "ann", "long", 1, 9_990)
+  for first in other_plans() {
+    for second in other_plans() {
+      for room in 0..=2 {
+        var state = copy nearly_full
+        latest = 10_000 - room - first.add_to(edit state, "a") - second.add_to(edit state, "z")
+        add_revisions(edit state, "ann", "long", 9_991, latest)
+        expect can_upload(state, "new", 1) == (room > 0)
+        expect can_upload(state, "long", latest + 1) == (room > 0)
+      }
+    }
+  }
+}
+
 test "a coordinator changes only their own reports" {
   expect is_allowed("ann", state => state.reports.remove(("ann", "new")))
   expect not is_allowed("bo", state => state.reports.remove(("ann", "new")))
