@@ -18,6 +18,7 @@
 12. Once an upload is taken back, the plan reads just as it did before that upload.
 13. A request that's refused changes nothing.
 14. No route for plans or reports ignores a name in my query.
+15. I'm refused for having 10,000 revisions only when the plans that I can see have that many.
 
 ## Other rules
 - A product's band reaches half of its width to each side of its frequency, as a channel's does.
@@ -40,4 +41,4 @@
 - A summary, or a narrowed page or download, first reads the whole report. Three of those reads run at a time, and at most two for one coordinator. Others wait their turn, and get 429 after 25 seconds.
 - If a report is deleted during its download, the download breaks off.
 - In a CSV, a product is written as `2*A + C - B`. A transmitter's name is in double quotes there, with its own doubled, if it has a `*` or a lone `+` or `-`, or begins with a quote: `2*"Vocal - Lead" - B`. A cell that a spreadsheet would run or change has a `'` before it.
-- Anyone may sign up. A coordinator may keep 100 reports and 10,000 revisions, and has two reports computed at a time. Deleting an account deletes its plans and reports.
+- Anyone may sign up. A coordinator may keep 100 reports and 10,000 revisions, and has two reports computed at a time. A deleted plan's revisions stop counting as soon as it gets its 204. Deleting an account deletes its plans and reports.

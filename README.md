@@ -180,6 +180,7 @@ Only tested:
 - Paging through a whole report and downloading it, from end to end, including on a million rows. Also that a cursor is refused with another report, receiver or transmitter, and that the order of an upload makes no difference.
 - That a report and a cursor from before summaries and narrowing still work.
 - That an upload is taken back whole or not at all despite crashes and other requests at the same time, that this frees its place among the 10,000, and that it works on an older build's plans.
+- That the limit of 10,000 revisions counts just the plans that you can see, so that deleting one makes room at once.
 - That for a day, a take-back's repeat with its key removes nothing, even after a crash or a power failure.
 - That a summary or a narrowed page of a million rows takes under two seconds, and that one coordinator's don't hold up another's.
 - That an accepted report is finished despite crashes, power failures and a full disk, including a crash between two batches of its rows.

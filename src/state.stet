@@ -10,6 +10,16 @@ import ./saved
 // A plan's latest revision, and its name there.
 pub data PlanHead { name: Name, revision: Int }
 
+// `revisions` adds up an owner's plans' revisions, which are numbered from 1 with no holes.
+pub data PlanIndexes { revisions: store.Index<Text> }
+
+pub PlanIndexes is store.Indexes<(Text, Text), Private<PlanHead>> {
+  fn add_keys(edit self, key: (Text, Text), stored: Private<PlanHead>) {
+    head = stored.read_for_index(@revisions)
+    @revisions.add_amount(key.0, Size(head.revision))
+  }
+}
+
 // `outcome` is none until the report has been computed.
 pub data Report {
   plan_id: Text,
@@ -44,7 +54,8 @@ pub DeletedIndexes is store.Indexes<(Text, Text), Moment> {
 
 pub type State {
   // By owner and plan id.
-  pub plans: store.Table<(Text, Text), Private<PlanHead>> = store.Table(),
+  pub plans: store.Table<(Text, Text), Private<PlanHead>, store.InMemory, PlanIndexes> =
+    store.Table(),
   // By owner, plan id and revision number, which counts from 1.
   pub revisions: store.Table<(Text, Text, Int), Private<Plan>, store.OnDisk> = store.Table(),
   // By owner and report id.
@@ -124,14 +135,15 @@ pub State is saved_state.Stored {
     )
     proved require kept_revisions_fixed
 
+    // Counting the rows of `revisions` would include a deleted plan's, until they've been swept.
     few_revisions = revisions.all_changes(before.revisions, ((owner, _, _), _, now) => {
-      now is none or revisions.count_under(owner) <= 10_000
+      now is none or plans.sum_by(it => it.revisions, owner) <= 10_000
     })
 
     tx.guard_rule(
       "a coordinator has at most 10,000 revisions",
       few_revisions,
-      message: "Your plans have 10,000 revisions between them. Delete a plan first.",
+      message: "Your plans have 10,000 revisions in all. Delete a plan or take back an upload.",
     )
 
     own_reports = reports.all_changes(

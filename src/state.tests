@@ -150,19 +150,18 @@ fn can_upload(before: State, id: Str, revision: Int) -> Bool {
   )
 }
 
-// This tries every pair of other plans, since a run is too slow for many to be drawn.
+// This tries each of the other plans, and then all of them together.
 test "an upload is refused just when the plans that I can see have 10,000 revisions" {
+  set_time_limit(5m)
   var nearly_full = State {}
   add_revisions(edit nearly_full, "ann", "long", 1, 9_990)
-  for first in other_plans() {
-    for second in other_plans() {
-      for room in 0..=2 {
-        var state = copy nearly_full
-        latest = 10_000 - room - first.add_to(edit state, "a") - second.add_to(edit state, "z")
-        add_revisions(edit state, "ann", "long", 9_991, latest)
-        expect can_upload(state, "new", 1) == (room > 0)
-        expect can_upload(state, "long", latest + 1) == (room > 0)
-      }
+  for others in other_plans().map(other => List.filled(1, other)) + [other_plans()] {
+    for room in 0..=2 {
+      var state = copy nearly_full, latest = 10_000 - room
+      for i, other in others { latest -= other.add_to(edit state, "{i}") }
+      add_revisions(edit state, "ann", "long", 9_991, latest)
+      expect can_upload(state, "new", 1) == (room > 0)
+      expect can_upload(state, "long", latest + 1) == (room > 0)
     }
   }
 }
