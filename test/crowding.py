@@ -1,9 +1,9 @@
 #!/usr/bin/env python3
-"""Checks on the built server that work which nobody is waiting for holds up no one's report."""
+"""Checks on the built server that other work holds up a report no more than it should."""
 import concurrent.futures, contextlib, os, random, socket, tempfile, time
 
 import large
-from large import call, channel, fetch, finished, sign_up, start
+from large import call, channel, fetch, finished, gala, sign_up, spaced_plan, start
 
 os.environ["STET_MEMORY"] = "2G"  # as README.md advises
 rng = random.Random(1)
@@ -140,6 +140,38 @@ def check_deleted_while_waiting():
         expect_prompt(ask(2, 3, 0))
 
 
+def ask_about(plan, max_order, margin_hz):
+    path = f"/plans/{call('POST', '/plans', plan)['id']}/reports"
+    return call("POST", path, {"max_order": max_order, "margin_hz": margin_hz})
+
+
+def ask_for_longest_search():
+    return ask_about(spaced_plan(93, 1_000_000, 777_777_777), 5, 0)
+
+
+def expect_at_once(plan, max_order, margin_hz, row_count):
+    """Other scripts share this machine, so the best of three tries has to take under two seconds."""
+    for _ in range(3):
+        began = time.monotonic()
+        assert finished(ask_about(plan, max_order, margin_hz), seconds=10)["row_count"] == row_count
+        if time.monotonic() - began < 2:
+            return
+    raise AssertionError("a small report was slow")
+
+
+def check_gala_behind_forty():
+    with new_server():
+        for i in range(40):
+            sign_up(f"ann{i}")
+            for _ in range(2):
+                ask_for_longest_search()
+
+        time.sleep(1)
+        sign_up("bob")
+        expect_at_once(gala, 3, 50_000, row_count=1)
+
+
+check_gala_behind_forty()
 check_deleted_searches()
 check_workers_are_freed(delete)
 check_workers_are_freed(lambda _: fetch("DELETE", "/me"))
