@@ -171,7 +171,32 @@ def check_gala_behind_forty():
         expect_at_once(gala, 3, 50_000, row_count=1)
 
 
+def check_small_reports_in_any_crowd():
+    """A crowd grows to 300 long searches. Its last member and an outsider ask at every stage."""
+    largest = spaced_plan(50, 1000, 1) | {"receivers": [channel(f"R{i}-", 1, 0) for i in range(20)]}
+    small_reports = [
+        (gala, 3, 50_000, 1),
+        (largest, 2, 2_000_000_000, 50_000),
+        (spaced_plan(4, 1000, 3_000_000_000_000), 15, 0, 0),  # 19,516 products
+    ]
+    with new_server():
+        sign_up("bob")
+        outsider = large.token
+        for i in range(150):
+            sign_up(f"ann{i}")
+            for _ in range(3 - i % 3):
+                ask_for_longest_search()
+
+            if i % 7 == 0:
+                for large.token in [large.token, outsider]:
+                    expect_at_once(*rng.choice(small_reports))
+
+        for report in small_reports:
+            expect_at_once(*report)
+
+
 check_gala_behind_forty()
+check_small_reports_in_any_crowd()
 check_deleted_searches()
 check_workers_are_freed(delete)
 check_workers_are_freed(lambda _: fetch("DELETE", "/me"))
