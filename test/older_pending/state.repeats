@@ -1,0 +1,1 @@
+{»¿gÿ_%¼²Í"Çé·úF™ÿp^Ó	~9{ò9íˆcUÁ
