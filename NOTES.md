@@ -9,7 +9,7 @@
 3. A product's width is the sum of |k| times each contributor's bandwidth.
 4. Paging gives me every row exactly once, even if I switch ranking or come back later. Narrowed paging gives me each matching row exactly once, and nothing else.
 5. A report stays with the plan revision that it was computed from, and never changes once it's finished.
-6. A report that was accepted gets finished, even if the server crashes.
+6. A report that was accepted gets finished, even if the server crashes or is upgraded while it's pending.
 7. Nobody else can see or change my plans and reports.
 8. Each page has the best of the matching rows that I haven't had yet, in ranked order.
 9. A report fails only if it really has too many rows, and one that's ready has all of its rows.
@@ -35,10 +35,11 @@
 - The reply to a write with an `idempotency-key` is kept for a day, and an upload's has the plan's name. So that name can stay on the disk for up to two days, even if the plan is deleted or the upload is taken back. Repeating an upload with its key gets that reply, and doesn't bring the revision back.
 - A report's rows and summary get 409 while it's pending or if it failed. A `receiver` or a `transmitter` is only looked up after that, so 404 and 409 come before its 400.
 - A cursor never expires. It gets 400 from any other report, and unless `receiver` and `transmitter` are as they were on its page.
-- A report that couldn't have over 50,000 rows is computed at once. The rest share three workers in turn, so a quick one can wait a minute behind other coordinators' longest searches.
+- A report that couldn't have over 50,000 rows, even if every product were near every receiver, is computed at once, however many long searches anyone has pending.
+- Larger reports share three workers in turn, and a search that has begun isn't interrupted. So however quick one is, its wait depends on how many searches are ahead of it and how long they take, and has no fixed limit. Those are my own earlier large reports, and about two for each other coordinator who has some pending. It waits about a third of their total time: behind eight coordinators with two searches of 20 seconds each, nearly two minutes.
 - Deleting a pending report stops its search within about a second.
 - A coordinator has four downloads sent at a time. Others wait their turn, and get 429 after ten minutes.
 - A summary, or a narrowed page or download, first reads the whole report. Three of those reads run at a time, and at most two for one coordinator. Others wait their turn, and get 429 after 25 seconds.
 - If a report is deleted during its download, the download breaks off.
 - In a CSV, a product is written as `2*A + C - B`. A transmitter's name is in double quotes there, with its own doubled, if it has a `*` or a lone `+` or `-`, or begins with a quote: `2*"Vocal - Lead" - B`. A cell that a spreadsheet would run or change has a `'` before it.
-- Anyone may sign up. A coordinator may keep 100 reports and 10,000 revisions, and has two reports computed at a time. A deleted plan's revisions stop counting as soon as it gets its 204. Deleting an account deletes its plans and reports.
+- Anyone may sign up. A coordinator may keep 100 reports and 10,000 revisions, and has two small reports and two larger ones computed at a time. A deleted plan's revisions stop counting as soon as it gets its 204. Deleting an account deletes its plans and reports.

@@ -183,7 +183,8 @@ Only tested:
 - That the limit of 10,000 revisions counts just the plans that you can see, so that deleting one makes room at once.
 - That for a day, a take-back's repeat with its key removes nothing, even after a crash or a power failure.
 - That a summary or a narrowed page of a million rows takes under two seconds, and that one coordinator's don't hold up another's.
-- That an accepted report is finished despite crashes, power failures and a full disk, including a crash between two batches of its rows.
+- That an accepted report is finished despite crashes, power failures and a full disk, including a crash between two batches of its rows, and so is one that an older build left pending.
+- That a report which couldn't have over 50,000 rows takes under two seconds, with up to 300 long searches pending.
 - That no route lets an outsider tell that a coordinator has a plan, a second revision or a report.
 - That a deleted plan's revisions, an upload that was taken back and a deleted report's rows leave the disk, and that a download breaks off if its report is deleted.
 - That a CSV row's receiver and product can be read back, whatever the names are.

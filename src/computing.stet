@@ -1,8 +1,9 @@
 // Computes reports in the background. A job is saved with each new report, so a crash can't lose
 // one. The same plan and criteria always give the same chunks, so a try can start from the top.
 //
-// A job computes a small report itself, and hands a large one to one of a few workers. That bounds
-// the cores and the memory in use, and a small report doesn't wait behind someone else's large one.
+// A job computes a small report itself, and hands a large one to one of a few workers, which bounds
+// the cores and the memory in use. A queue only runs so many jobs at once, and those that wait for
+// a worker can take every place. So small reports have a queue of their own.
 import cores
 import error
 import json { Json }
@@ -36,9 +37,17 @@ const chunks_per_change = 20  // Other writers wait for each change.
 pub data ReportKey { owner: Text, id: Text }
 ReportKey is Json { is_saved = true }
 
-data PendingReports {}
+data SmallJobs {}
 
-PendingReports is jobs.Queue {
+SmallJobs is jobs.Queue {
+  name = "small_reports"
+  Value = ReportKey
+}
+
+// An older build saved every report's job under this name, so it may have small ones too.
+data LargeJobs {}
+
+LargeJobs is jobs.Queue {
   name = "reports"
   Value = ReportKey
 }
@@ -59,22 +68,18 @@ pub locked port LargeReports = work_queue.Queue<Work, Outcome?>
 pub fn new_queue() -> work_queue.Queue<Work, Outcome?> { work_queue.new(max_jobs, reserve: 0) }
 
 // Call this in the change that adds the report.
-pub fn schedule(edit tx: Tx, report_id: Str) {
+pub fn schedule(edit tx: Tx, report_id: Str, plan: Plan, criteria: Criteria) {
   key = ReportKey { owner: tx.user_id, id: report_id }
-  PendingReports {}.add(edit tx, key.owner, key)
+  if is_small(plan, criteria) {
+    SmallJobs {}.add(edit tx, key.owner, key)
+  } else {
+    LargeJobs {}.add(edit tx, key.owner, key)
+  }
 }
 
 pub fn add_workers(edit router: http.Router<Text>) {
-  database.background(edit router, operator => {
-    PendingReports {}.run(
-      database,
-      :exact,
-      job => run_job(operator, job.value),
-      (state, tx, key, outcome) => finish(edit state, edit tx, operator, key, outcome),
-      job_options,
-    )
-  })
-
+  database.background(edit router, operator => run_queue(SmallJobs {}, operator))
+  database.background(edit router, operator => run_queue(LargeJobs {}, operator))
   database.background(edit router, operator => {
     tasks.each_index(large_workers, _ => {
       work_queue.worker(
@@ -83,6 +88,16 @@ pub fn add_workers(edit router: http.Router<Text>) {
       )
     })
   })
+}
+
+fn run_queue<Q: jobs.Queue of ReportKey>(queue: Q, operator: Operator) {
+  queue.run(
+    database,
+    :exact,
+    job => run_job(operator, job.value),
+    (state, tx, key, outcome) => finish(edit state, edit tx, operator, key, outcome),
+    job_options,
+  )
 }
 
 // Returns none if the report is no longer pending.

@@ -61,13 +61,14 @@ fn create(caller: Coordinator, request: Request, id: Str, new: NewReport) -> Res
   database.write(request, caller.signed_in, (state, tx) => {
     viewer = access.writer_for(tx)
     revision = new.revision else access.plan_head(state, viewer, id).revision
-    check_size(access.revision(state, viewer, id, revision).transmitters.size, criteria)
+    plan = access.revision(state, viewer, id, revision)
+    check_size(plan.transmitters.size, criteria)
 
     report = Report { plan_id: id, revision, criteria, requested_at: tx.now, outcome: none }
     report_id = tx.new_id()
     runs.expect_none(state, viewer, report_id)
     state.reports.insert((viewer.owner(), report_id), Private(viewer.owner(), report))
-    computing.schedule(edit tx, report_id)
+    computing.schedule(edit tx, report_id, plan, criteria)
     Accepted(reply_for(state, viewer, report_id, report)).respond()
   })
 }

@@ -110,6 +110,7 @@ def check_deleted_searches():
         sign_up("ann")
         delete(ask_for_long_searches())
         expect_prompt(ask(2, 3, 0))
+        expect_prompt(ask(300, 2, 0))  # This one needs a place that they had.
 
 
 def check_workers_are_freed(remove):
@@ -130,14 +131,25 @@ def check_workers_are_freed(remove):
 
 
 def check_deleted_while_waiting():
-    """Cat's reports never get a worker, since Ann's and Bob's are still wanted."""
+    """Cat's searches are deleted before they get a worker, so her next report is ahead of Dan's."""
     with new_server():
+        asked = {}
         for name in ["ann", "bob", "cat"]:
             sign_up(name)
-            reports = ask_for_long_searches()
+            asked[name] = (ask_for_long_searches(), large.token)
 
+        reports, cat = asked["cat"]
         delete(reports)
         expect_prompt(ask(2, 3, 0))
+        needs_worker = ask(300, 2, 0)
+        time.sleep(2)  # for its job to start
+        sign_up("dan")
+        ask_for_long_searches()
+
+        reports, large.token = asked["bob"]
+        delete(reports)
+        large.token = cat
+        expect_prompt(needs_worker)
 
 
 def ask_about(plan, max_order, margin_hz):
