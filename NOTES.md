@@ -13,7 +13,7 @@
 7. Nobody else can see or change my plans and reports.
 8. Each page has the best of the matching rows that I haven't had yet, in ranked order.
 9. A report fails only if it really has too many rows, and one that's ready has all of its rows.
-10. What I delete is gone from the disk in about a day.
+10. What I delete is gone from the disk within about a day of the server running with room on that disk.
 11. Every figure in a summary agrees with the report's rows.
 12. Once an upload is taken back, the plan reads just as it did before that upload.
 13. A request that's refused changes nothing.

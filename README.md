@@ -8,6 +8,12 @@ An HTTP service for frequency coordinators. Upload a plan of transmitters and re
 
 It listens on `HOST`:`PORT` (127.0.0.1:8080), and keeps its data in the folder `DATA` (data/). Allow it 2 GB of memory, and about 150 MB of disk for each million rows.
 
+**Erasing needs room.** What you delete is gone from the data files within about a day of the server running with room on its disk. To erase it, the server writes new files before it removes the old ones. So keep as much space free as `DATA` takes, and 350 MB more, which the server may set aside as a reserve. On a full disk, deleted data stays in the files, though no route shows it, and the log says:
+
+    store: removed data hasn't been erased yet, because compaction failed. The store will try again.
+
+Make room, and it goes by itself within about a day. A plan's name can take a day longer, if its upload had an `idempotency-key`.
+
 **The server belongs on a trusted network.** Anyone who can reach it may sign up, and its limits are for each account, so strangers could fill its disk or keep its workers busy.
 
     curl 127.0.0.1:8080/join --json '{"name": "ann", "password": "a long password"}'
@@ -187,5 +193,6 @@ Only tested:
 - That a report which couldn't have over 50,000 rows takes under two seconds, with up to 300 long searches pending.
 - That no route lets an outsider tell that a coordinator has a plan, a second revision or a report.
 - That a deleted plan's revisions, an upload that was taken back and a deleted report's rows leave the disk, and that a download breaks off if its report is deleted.
+- That a plan which was deleted before the disk filled up is erased within a day of there being room again.
 - That a CSV row's receiver and product can be read back, whatever the names are.
 - That downloads and pages which nobody reads leave enough memory for a large report, with up to 40 coordinators holding them open, and that a deleted report's search holds up no other.

@@ -146,3 +146,29 @@ test "a coordinator who leaves takes their plans and reports along" with scenari
     expect_erased(["Desk", finished.text_at("id"), pending.text_at("id")])
   })
 }
+
+test "what's deleted before the disk fills up is erased within a day of there being room"
+    with scenarios {
+  set_time_limit(5m)
+  (is_swept, restarts) = (each(true, false), each(false, true))
+  scenarios.run(main.main, () => {
+    ann = sign_up("ann")
+    path = "/plans/{ann.post("/plans", gala).text_at("id")}"
+
+    // The slow disk keeps the sweeper from finishing before it's full.
+    set_disk_fault(:slow(1s))
+    expect ann.delete(path).status() == 204
+    if is_swept { wait(1m) }
+    set_disk_fault(:full)
+    since = scenarios.checkpoint()
+    wait(day * 2)
+    expect count_files_containing("Desk") > 0
+    expect since.was_logged("store: removed data hasn't been erased yet")  // as README.md says
+
+    if restarts { power_loss() }
+    set_disk_fault(:ok)
+    if restarts { start([]) }
+    wait(day)
+    expect count_files_containing("Desk") == 0
+  })
+}
