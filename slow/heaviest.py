@@ -29,8 +29,9 @@ def check(report):
     assert fetch("GET", f"/reports/{report['id']}/rows.csv").count(b"\n") == row_count + 1
 
     worst = promptly(f"/reports/{report['id']}/summary")["transmitters"][0]
-    query = f"transmitter={worst['name']}&limit=5000"
-    assert promptly(f"/reports/{report['id']}/rows?{query}")["row_count"] == worst["row_count"]
+    query = f"transmitter={worst['name']}"
+    page = promptly(f"/reports/{report['id']}/rows?{query}&limit=5000")
+    assert page["row_count"] == worst["row_count"]
     sheet = fetch("GET", f"/reports/{report['id']}/rows.csv?{query}")
     assert sheet.count(b"\n") == worst["row_count"] + 1
 
