@@ -1,7 +1,5 @@
-// The callers of the routes for plans and reports, which refuse a name that their route doesn't
-// take. The library would ignore one in a query, or in a body that the handler doesn't read.
-//
-// A caller is checked before any of the handler's inputs, so this comes before even a path's 404.
+// Refuses a name that a route for plans or reports doesn't take. The library would ignore one in a
+// query, or in a body that the handler doesn't read.
 import error
 import format
 import json { Json }
@@ -11,14 +9,15 @@ import server/verbs { NoDatabase }
 
 pub data NoQuery is http.Query {}
 
-// Someone who's signed in, and whose query has no names but Q's.
+// Someone who's signed in, and whose query has no names but Q's. That's checked before any of the
+// handler's inputs is read, so its 400 comes before even a path's 404.
 pub check Coordinator<Q = NoQuery> { pub signed_in: SignedIn<Text>, pub query: Q }
 
 data GivenQuery<Q> { query: Q }
 
 pub Coordinator<Q: http.Query + http.Input + Copy + Owned> is verbs.Caller<Text> {
   checks = []
-  never_refuses = true
+  never_refuses = true  // This is only about `admit`.
   fn enter(_by: SignedIn<Text>, request: Request) { check_query(request, names_in<Q>) }
 
   fn admit(take by: SignedIn<Text>, given: GivenQuery<Q>, edit _tx: NoDatabase) -> Coordinator<Q> {
