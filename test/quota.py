@@ -14,7 +14,7 @@ def upload(_=None):
         return json.load(refusal)["message"]
 
 
-def check_deletion_makes_room(report_count):
+def check_deletion_makes_room():
     sign_up("ann")
     kept, deleted = (f"/plans/{call('POST', '/plans', plan)['id']}" for plan in [gala, million])
     with concurrent.futures.ThreadPoolExecutor(16) as pool:
@@ -22,7 +22,7 @@ def check_deletion_makes_room(report_count):
         message = upload()
 
         criteria = million_criteria | {"revision": 1}
-        reports = [call("POST", f"{deleted}/reports", criteria) for _ in range(report_count)]
+        reports = [call("POST", f"{deleted}/reports", criteria) for _ in range(30)]
         assert all(finished(report)["row_count"] == 1_000_000 for report in reports)
         for report in reports:
             fetch("DELETE", f"/reports/{report['id']}")
@@ -38,14 +38,9 @@ def check_deletion_makes_room(report_count):
     assert upload() is None
 
 
-def main(report_count):
-    server = start()
-    try:
-        check_deletion_makes_room(report_count)
-    finally:
-        server.kill()
-        server.wait()
-
-
-if __name__ == "__main__":
-    main(3)
+server = start()
+try:
+    check_deletion_makes_room()
+finally:
+    server.kill()
+    server.wait()
