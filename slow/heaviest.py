@@ -7,44 +7,35 @@ http address in URL.
 import os, random, sys
 
 sys.path.insert(0, os.path.join(os.path.dirname(__file__), "..", "test"))
-from large import call, channel, fetch, finished, promptly, sign_up, start
+from harness import promptly, running_server, sign_up
+from samples import plan_of, scattered
 
 rng = random.Random(1)
 
 
-def ask(transmitters, receivers, max_order, margin_hz, limits=None):
-    def channels(count):
-        return [channel(f"{i}-", rng.randrange(470_000_000, 700_000_000), 0) for i in range(count)]
-
-    plan = {"name": "Site", "transmitters": channels(transmitters), "receivers": channels(receivers)}
-    path = f"/plans/{call('POST', '/plans', plan)['id']}/reports"
-    criteria = {"max_order": max_order, "margin_hz": margin_hz, "max_order_by_contributors": limits}
-    return call("POST", path, criteria)
+def site(transmitter_count, receiver_count):
+    return plan_of(scattered(transmitter_count, rng), scattered(receiver_count, rng))
 
 
-def check(report):
-    row_count = finished(report)["row_count"]
+def check(client, report):
+    row_count = client.finished(report)["row_count"]
     assert row_count > 500_000, row_count
-    assert len(call("GET", f"/reports/{report['id']}/rows?limit=5000")["rows"]) == 5000
-    assert fetch("GET", f"/reports/{report['id']}/rows.csv").count(b"\n") == row_count + 1
+    assert len(client.call("GET", f"{report}/rows?limit=5000")["rows"]) == 5000
+    assert client.fetch("GET", f"{report}/rows.csv").count(b"\n") == row_count + 1
 
-    worst = promptly(f"/reports/{report['id']}/summary")["transmitters"][0]
+    worst = promptly(client.call, "GET", f"{report}/summary")["transmitters"][0]
     query = f"transmitter={worst['name']}"
-    page = promptly(f"/reports/{report['id']}/rows?{query}&limit=5000")
+    page = promptly(client.call, "GET", f"{report}/rows?{query}&limit=5000")
     assert page["row_count"] == worst["row_count"]
-    sheet = fetch("GET", f"/reports/{report['id']}/rows.csv?{query}")
+    sheet = client.fetch("GET", f"{report}/rows.csv?{query}")
     assert sheet.count(b"\n") == worst["row_count"] + 1
 
 
-server = start()
-try:
-    sign_up("ann")
-    most_products = ask(93, 1000, 5, 300)  # 94 transmitters would be over the limit.
-    most_terms = ask(9, 1, 15, 55_000_000)
-    most_chosen = ask(720, 1000, 5, 800, [5, 5, 4])  # And so would 721 here.
-    check(most_terms)
-    check(most_products)
-    check(most_chosen)
-finally:
-    server.kill()
-    server.wait()
+with running_server():
+    ann = sign_up("ann")
+    # One more transmitter would put the first or the last over the limit on products.
+    most_products = ann.upload_and_ask(site(93, 1000), 5, 300)
+    most_terms = ann.upload_and_ask(site(9, 1), 15, 55_000_000)
+    most_chosen = ann.upload_and_ask(site(720, 1000), 5, 800, max_order_by_contributors=[5, 5, 4])
+    for report in [most_terms, most_products, most_chosen]:
+        check(ann, report)
