@@ -1,7 +1,7 @@
 import server/scenarios { TestClient, becomes_true, kill, power_loss, set_disk_fault, start, wait }
 import ./main
 import ./samples { plan_of }
-import ./scenes { sign_up, two_batches, upload, wide_margin }
+import ./scenes { once_ready, sign_up, two_batches, upload, wide_margin }
 
 // This has 400 products of order 2, and 200 receivers, so its report goes to a worker. The only
 // near miss is the second harmonic of 1 Hz.
@@ -52,7 +52,7 @@ test "whatever fails, a large report that was accepted is finished" with scenari
     })
 
     id = client.post(path, second_order).text_at("id")
-    expect becomes_true(2m, () => ann.get("/reports/{id}").text_at("status") == "ready")
+    _ = once_ready(ann, id, 2m)
     page = ann.get("/reports/{id}/rows")
     expect page.int_at("rows.size") == 1 and page.int_at("rows.0.frequency_hz") == 2
   })
@@ -62,7 +62,7 @@ expect count_products(101, Criteria { max_order: 2, margin_hz: 0 }) is some(rows
   and rows > chunk_rows * chunks_per_change
 
 fn expect_every_row(client: TestClient, id: Str) {
-  expect becomes_true(2m, () => client.get("/reports/{id}").text_at("status") == "ready")
+  _ = once_ready(client, id, 2m)
   sheet = client.get("/reports/{id}/rows.csv").body
   lines = sheet.lines()
   expect lines.size == 10_202 and Set.of(lines.map(line => Text(line))).size == 10_202

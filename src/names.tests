@@ -1,10 +1,8 @@
 import server/scenarios { Reply, TestClient, anonymous, served_routes }
 import ./main
-import ./scenes { concert, concert_criteria, finished_report, gala, sign_up }
+import ./scenes { concert, concert_criteria, finished_report, gala, sign_up, third_order }
 
 with scenarios
-
-const third_order = `{"max_order":3,"margin_hz":50000}`
 
 fn expect_unknown(reply: Reply, name: Str) {
   expect reply.status() == 400
@@ -88,10 +86,11 @@ const queries: List<(Text, Text)> = [
   ("\u{fffd}", "%ff=1"),
 ]
 
-data Sample { method: Text, pattern: Text, path: Text, body: Text }
+// `has_real_ids` says whether the plan, revision or report in the path exists.
+data Sample { method: Text, pattern: Text, path: Text, body: Text, has_real_ids: Bool }
 
 // Returns a request for each route, which would work by itself if the ids are the sender's.
-fn requests_for(plan_id: Str, report_id: Str, revision: Str) -> List<Sample> {
+fn requests_for(plan_id: Str, report_id: Str, revision: Str, has_real_ids: Bool) -> List<Sample> {
   routes = served_routes().filter(((_, pattern)) => not other_paths.has(pattern))
   expect routes.size >= 14
   routes.map(((method, pattern)) => Sample {
@@ -104,12 +103,14 @@ fn requests_for(plan_id: Str, report_id: Str, revision: Str) -> List<Sample> {
       "POST" | "PUT" => if pattern.ends_with("/reports") { third_order } else { gala }
       else => ""
     },
+    has_real_ids,
   })
 }
 
-// Ann has Gala at revision 2, and a report on revision 1. So deleting the plan would get 409. The
-// other requests would get 404.
-fn with_each_request(try_it: fn(TestClient, Sample, Bool)) {
+// Passes `try_it` Ann and two requests for each route: one with her own ids, and one with ids that
+// would get 404. Then checks that nothing has changed. She has Gala at revision 2, and a report on
+// revision 1, so deleting her plan would get 409.
+fn with_each_request(try_it: fn(TestClient, Sample)) {
   scenarios.run(main.main, () => {
     ann = sign_up("ann")
     plan_id = ann.post("/plans", gala).text_at("id")
@@ -118,21 +119,22 @@ fn with_each_request(try_it: fn(TestClient, Sample, Bool)) {
     lists = ["/plans", "/plans/{plan_id}/reports"]
     before = lists.map(path => Text(ann.get(path).body))
 
-    for request in requests_for(plan_id, report_id, "2") { try_it(ann, request, true) }
-    for request in requests_for("missing", "missing", "latest") { try_it(ann, request, false) }
+    requests = requests_for(plan_id, report_id, "2", has_real_ids: true)
+      + requests_for("missing", "missing", "latest", has_real_ids: false)
+    for request in requests { try_it(ann, request) }
     expect lists.map(path => Text(ann.get(path).body)) == before
   })
 }
 
 test "each route takes the names that README.md gives it, and refuses any other" {
-  with_each_request((ann, request, is_found) => {
-    Sample { method, pattern, path, body } = request
+  with_each_request((ann, request) => {
+    Sample { method, pattern, path, body, has_real_ids } = request
     expect anonymous().call(method, "{path}?x=1", body).status() == 401
     for (name, query) in queries {
       reply = ann.call(method, "{path}?{query}", body)
       if not names_taken("{method} {pattern}").has(name) {
         expect_unknown(reply, name)
-      } else if is_found {
+      } else if has_real_ids {
         expect reply.status() == 200
       }
     }
@@ -147,7 +149,7 @@ test "each route takes the names that README.md gives it, and refuses any other"
 }
 
 test "no DELETE ignores what's in its body" {
-  with_each_request((ann, request, _) => {
+  with_each_request((ann, request) => {
     if request.method != "DELETE" { return }
     expect anonymous().call("DELETE", request.path, `{"x":1}`).status() == 401
     for name in ["x", "id", "revision"] {

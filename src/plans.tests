@@ -1,7 +1,7 @@
 import tasks
 import server/scenarios { TestClient, day, kill, power_loss, set_disk_fault, start, wait }
 import ./main
-import ./scenes { finished_report, gala, log_in, sign_up }
+import ./scenes { finished_report, gala, log_in, once_ready, sign_up, third_order }
 
 with scenarios
 
@@ -64,8 +64,6 @@ test "uploads at the same time each get a revision of their own" {
     }
   })
 }
-
-const third_order = `{"max_order":3,"margin_hz":50000}`
 
 const wrong_file = `{"name":"Wrong file",`
   + `"transmitters":[{"name":"X","centre_hz":600000000,"bandwidth_hz":0}],`
@@ -221,12 +219,11 @@ test "a pending report keeps its revision, and is finished" {
     ann = sign_up("ann")
     id = plan_with(ann, ["One", "Two"])
     set_disk_fault(:slow(1s))
-    report = "/reports/{ann.post("/plans/{id}/reports", third_order).text_at("id")}"
-    expect ann.get(report).text_at("status") == "pending"
+    report_id = ann.post("/plans/{id}/reports", third_order).text_at("id")
+    expect ann.get("/reports/{report_id}").text_at("status") == "pending"
     expect ann.delete("/plans/{id}/revisions/2").text_at("error") == "has_reports"
     set_disk_fault(:ok)
-    expect scenarios.becomes_true(1m, () => ann.get(report).text_at("status") == "ready")
-    expect_one_row(ann, ann.get(report), 499_600_000, 50_000)
+    expect_one_row(ann, once_ready(ann, report_id), 499_600_000, 50_000)
   })
 }
 
@@ -271,9 +268,7 @@ test "a report that's asked for as an upload is taken back gets a revision that 
     }))
 
     expect (replies[0].status(), replies[1].int_at("revision")) is (204, 1) | (409, 2)
-    report = "/reports/{replies[1].text_at("id")}"
-    expect scenarios.becomes_true(1m, () => ann.get(report).text_at("status") == "ready")
-    expect_one_row(ann, replies[1], 499_600_000, 50_000)
+    expect_one_row(ann, once_ready(ann, replies[1].text_at("id")), 499_600_000, 50_000)
   })
 }
 

@@ -2,14 +2,12 @@ import tasks
 import server/scenarios { wait }
 import ./main
 import ./scenes {
-  finished_report, forty, forty_criteria, gala, concert, concert_criteria, concert_rows, sign_up,
-  upload,
+  concert, concert_criteria, concert_rows, finished_report, forty, forty_criteria, gala, once_ready,
+  sign_up, third_order, upload,
 }
 import ./samples { plan_of }
 
 with scenarios
-
-const third_order = `{"max_order":3,"margin_hz":50000}`
 
 test "a report is computed in the background, from the revision that it was asked for" {
   scenarios.run(main.main, () => {
@@ -127,8 +125,7 @@ test "whatever fails, an accepted report is finished, and a retry doesn't ask fo
     for i, reply in replies {
       id = clients[i].post(path, third_order).text_at("id")
       if reply.end is :status(202) { expect id == reply.text_at("id") }
-      expect scenarios.becomes_true(2m, () => ann.get("/reports/{id}").text_at("status") == "ready")
-      expect ann.get("/reports/{id}").int_at("row_count") == 1
+      expect once_ready(ann, id, 2m).int_at("row_count") == 1
       expect ann.get("/reports/{id}/rows").int_at("rows.0.frequency_hz") == 499_600_000
     }
 

@@ -4,7 +4,9 @@ import ./main
 import ./plan { Channel }
 import ./product { Criteria }
 import ./samples { plan_of }
-import ./scenes { concert, concert_criteria, concert_rows, finished_report, gala, sign_up, upload }
+import ./scenes {
+  concert, concert_criteria, concert_rows, finished_report, gala, sign_up, third_order, upload,
+}
 import ./search
 import ./state { chunk_rows }
 
@@ -14,7 +16,7 @@ test "a row shows its product, its width and how close it comes" {
   scenarios.run(main.main, () => {
     ann = sign_up("ann")
     plan_id = ann.post("/plans", gala).text_at("id")
-    id = finished_report(ann, plan_id, `{"max_order":3,"margin_hz":50000}`).text_at("id")
+    id = finished_report(ann, plan_id, third_order).text_at("id")
 
     // The names come from the report's own revision.
     expect ann.put("/plans/{plan_id}", gala.replace(`"A"`, `"Z"`)).status() == 200
@@ -176,7 +178,7 @@ test "a name may have anything that means something in a URL" {
     ann = sign_up("ann")
     plan = gala.replace(`"A"`, json.quote(name)).replace(`"Desk"`, json.quote(name))
     plan_id = ann.post("/plans", plan).text_at("id")
-    id = finished_report(ann, plan_id, `{"max_order":3,"margin_hz":50000}`).text_at("id")
+    id = finished_report(ann, plan_id, third_order).text_at("id")
     query = "receiver={name.percent_encode()}&transmitter={name.percent_encode()}"
     expect get_page(ann, id, query).rows.size == 1
   })
@@ -243,7 +245,7 @@ test "a download is a sheet in which no name can run as a formula" {
     ann = sign_up("ann")
     risky = gala.replace(`"A"`, `"Z, \"lead\""`).replace("Desk", "=1+1")
     plan_id = ann.post("/plans", risky).text_at("id")
-    id = finished_report(ann, plan_id, `{"max_order":3,"margin_hz":50000}`).text_at("id")
+    id = finished_report(ann, plan_id, third_order).text_at("id")
     sheet = ann.get("/reports/{id}/rows.csv")
     expect sheet.header("content-type") == "text/csv; charset=utf-8"
     expect sheet.header("content-disposition").contains("revision-1.csv")

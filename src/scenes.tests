@@ -20,6 +20,8 @@ pub const gala = `{"name":"Gala","transmitters":[`
   + `{"name":"A","centre_hz":500000000,"bandwidth_hz":200000}],`
   + `"receivers":[{"name":"Desk","centre_hz":500000000,"bandwidth_hz":100000}]}`
 
+pub const third_order = `{"max_order":3,"margin_hz":50000}`
+
 // All 10,201 products of order 2 are listed, so its run is saved in two batches, and swept in two.
 pub const two_batches = plan_of(List.filled_by(101, i => (1_000 + i * i, 0)), [(1_000, 0)])
 pub const wide_margin = `{"max_order":2,"margin_hz":1000000}`
@@ -69,9 +71,13 @@ pub fn upload(client: TestClient, plan: Plan) -> Text {
   client.post("/plans", json.encode(body)).text_at("id")
 }
 
-// Asks for a report, and returns its status once it's no longer pending.
+// Waits for a report to be ready, and returns its status.
+pub fn once_ready(client: TestClient, id: Str, time_limit: Duration = 1m) -> Reply {
+  expect becomes_true(time_limit, () => client.get("/reports/{id}").text_at("status") == "ready")
+  client.get("/reports/{id}")
+}
+
+// Asks for a report, and returns its status once it's ready.
 pub fn finished_report(client: TestClient, plan_id: Str, criteria: Str) -> Reply {
-  path = "/reports/{client.post("/plans/{plan_id}/reports", criteria).text_at("id")}"
-  expect becomes_true(1m, () => client.get(path).text_at("status") != "pending")
-  client.get(path)
+  once_ready(client, client.post("/plans/{plan_id}/reports", criteria).text_at("id"))
 }

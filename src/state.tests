@@ -11,7 +11,7 @@ fn is_allowed(user_id: Str, make_edit: fn(edit State)) -> Bool {
 // The same, with `set_up` added to the starting State.
 fn is_allowed_after(set_up: fn(edit State), user_id: Str, make_edit: fn(edit State)) -> Bool {
   var before = State {}
-  add_plan(edit before, "ann", "p")
+  put_plan(edit before, "ann", "p")
   put_report(edit before, "ann", "new", pending)
   put_report(edit before, "ann", "done", finished)
   put_chunk(edit before, "ann", "done", 0)
@@ -27,9 +27,12 @@ fn plan_named(name: Str) -> Plan {
   Plan { name, transmitters: [channel], receivers: [channel] }
 }
 
-fn add_plan(edit state: State, owner: Str, id: Str) {
-  state.plans.put((owner, id), Private(owner, PlanHead { name: "Gala", revision: 1 }))
-  state.revisions.put((owner, id, 1), Private(owner, plan_named("Gala")))
+// Adds a plan, or more revisions to one that's there, so that it has `latest` of them.
+fn put_plan(edit state: State, owner: Str, id: Str, latest: Int = 1) {
+  state.plans.put((owner, id), Private(owner, PlanHead { name: "Gala", revision: latest }))
+  for revision in state.revisions.count_under((owner, id)) + 1..=latest {
+    state.revisions.put((owner, id, revision), Private(owner, plan_named("Gala")))
+  }
 }
 
 const pending = Report {
@@ -51,8 +54,8 @@ fn put_chunk(edit state: State, owner: Str, id: Str, position: Int) {
 }
 
 test "a coordinator changes only their own plans" {
-  expect is_allowed("ann", state => add_plan(edit state, "ann", "q"))
-  expect not is_allowed("bo", state => add_plan(edit state, "ann", "q"))
+  expect is_allowed("ann", state => put_plan(edit state, "ann", "q"))
+  expect not is_allowed("bo", state => put_plan(edit state, "ann", "q"))
   expect not is_allowed("bo", state => state.plans.remove(("ann", "p")))
   expect not is_allowed("bo", state => state.revisions.remove(("ann", "p", 1)))
   anns = Private("ann", plan_named("Gala"))
@@ -70,14 +73,6 @@ fn set_latest(edit state: State, revision: Int) {
   state.plans.put(("ann", "p"), Private("ann", PlanHead { name: "Gala", revision }))
 }
 
-fn revise_twice(edit state: State) {
-  for revision in 2..=3 {
-    state.revisions.put(("ann", "p", revision), Private("ann", plan_named("Gala")))
-  }
-
-  set_latest(edit state, 3)
-}
-
 fn take_back(edit state: State, removed: Int, latest: Int) {
   state.revisions.remove(("ann", "p", removed))
   set_latest(edit state, latest)
@@ -85,8 +80,13 @@ fn take_back(edit state: State, removed: Int, latest: Int) {
 
 test "only its owner takes back a revision, and only from the latest to the one before it" {
   (user_id, removed, latest) = (each("ann", "bo", ""), each(1..=3), each(0..=3))
-  expect is_allowed_after(revise_twice, user_id, state => take_back(edit state, removed, latest))
-    == (user_id == "ann" and removed == 3 and latest == 2)
+  is_removable = is_allowed_after(
+    state => put_plan(edit state, "ann", "p", latest: 3),
+    user_id,
+    state => take_back(edit state, removed, latest),
+  )
+
+  expect is_removable == (user_id == "ann" and removed == 3 and latest == 2)
 }
 
 test "a plan's only revision isn't taken back" {
@@ -101,7 +101,7 @@ test "a revision is kept while it has reports" {
   revision = each(2, 3)
   is_removable = is_allowed_after(
     state => {
-      revise_twice(edit state)
+      put_plan(edit state, "ann", "p", latest: 3)
       put_report(edit state, "ann", "r", Report { ..each(pending, finished), revision })
     },
     "ann",
@@ -112,15 +112,8 @@ test "a revision is kept while it has reports" {
 }
 
 test "a coordinator has at most 10,000 revisions" {
-  expect is_allowed("ann", state => for i in 1..10_000 { add_plan(edit state, "ann", "{i}") })
-  expect not is_allowed("ann", state => for i in 1..10_001 { add_plan(edit state, "ann", "{i}") })
-}
-
-fn add_revisions(edit state: State, owner: Str, id: Str, first: Int, latest: Int) {
-  state.plans.put((owner, id), Private(owner, PlanHead { name: "Gala", revision: latest }))
-  for revision in first..=latest {
-    state.revisions.put((owner, id, revision), Private(owner, plan_named("Gala")))
-  }
+  expect is_allowed("ann", state => for i in 1..10_000 { put_plan(edit state, "ann", "{i}") })
+  expect not is_allowed("ann", state => for i in 1..10_001 { put_plan(edit state, "ann", "{i}") })
 }
 
 // `swept` is how many of its revisions have gone, if it's been deleted.
@@ -135,7 +128,7 @@ fn other_plans() -> List<OtherPlan> {
 
 // Returns how many revisions Ann can see of it.
 fn OtherPlan.add_to(self, edit state: State, id: Str) -> Int {
-  add_revisions(edit state, @owner, id, 1, @revisions)
+  put_plan(edit state, @owner, id, latest: @revisions)
   swept = @swept else return if @owner == "ann" { @revisions } else { 0 }
   state.delete_plan((@owner, id), Moment.epoch())
   _ = state.revisions.remove_range(:under((@owner, id)), limit: swept)
@@ -146,7 +139,7 @@ fn can_upload(before: State, id: Str, revision: Int) -> Bool {
   is_allowed_after(
     state => state = copy before,
     "ann",
-    state => add_revisions(edit state, "ann", id, revision, revision),
+    state => put_plan(edit state, "ann", id, latest: revision),
   )
 }
 
@@ -154,12 +147,12 @@ fn can_upload(before: State, id: Str, revision: Int) -> Bool {
 test "an upload is refused just when the plans that I can see have 10,000 revisions" {
   set_time_limit(5m)
   var nearly_full = State {}
-  add_revisions(edit nearly_full, "ann", "long", 1, 9_990)
+  put_plan(edit nearly_full, "ann", "long", latest: 9_990)
   for others in other_plans().map(other => List.filled(1, other)) + [other_plans()] {
     for room in 0..=2 {
       var state = copy nearly_full, latest = 10_000 - room
       for i, other in others { latest -= other.add_to(edit state, "{i}") }
-      add_revisions(edit state, "ann", "long", 9_991, latest)
+      put_plan(edit state, "ann", "long", latest)
       expect can_upload(state, "new", 1) == (room > 0)
       expect can_upload(state, "long", latest + 1) == (room > 0)
     }
@@ -211,7 +204,7 @@ test "a coordinator has at most 100 reports" {
 test "a removed member's data is deleted, and nobody else's is" {
   var state = State {}, tx = saved_state.fake_tx("ann", Moment.epoch())
   for owner in ["ann", "bo"] {
-    add_plan(edit state, owner, "p")
+    put_plan(edit state, owner, "p")
     put_report(edit state, owner, "r", pending)
   }
 

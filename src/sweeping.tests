@@ -2,10 +2,8 @@ import tasks
 import server/private_rows { Private }
 import server/scenarios { count_files_containing, day, power_loss, set_disk_fault, start, wait }
 import ./main
-import ./scenes { finished_report, gala, sign_up, two_batches, upload, wide_margin }
+import ./scenes { finished_report, gala, sign_up, third_order, two_batches, upload, wide_margin }
 import ./state { Chunk, chunk_rows }
-
-const third_order = `{"max_order":3,"margin_hz":50000}`
 
 test "a deleted report's chunks go in batches, and no other report's do" {
   var state = State {}, tx = saved_state.fake_tx("", Moment.epoch())

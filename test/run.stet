@@ -13,7 +13,7 @@ data Saved is Json { id: Text, revision: Int }
 const gala = `{"name":"Gala","transmitters":[`
   + `{"name":"A","centre_hz":500000000,"bandwidth_hz":200000},`
   + `{"name":"B","centre_hz":500400000,"bandwidth_hz":200000}],`
-  + `"receivers":[{"name":"Desk","centre_hz":499600000,"bandwidth_hz":100000}]}`
+  + `"receivers":[{"name":"Desk","centre_hz":500000000,"bandwidth_hz":100000}]}`
 
 // Starts the server, and waits until it says that it's ready.
 fn start() -> exec.Child {
