@@ -40,6 +40,28 @@ test "a revision in the query isn't taken for the latest" {
   })
 }
 
+test "a body that's refused says what's wrong, and changes nothing" {
+  scenarios.run(main.main, () => {
+    ann = sign_up("ann")
+    plan = "/plans/{ann.post("/plans", gala).text_at("id")}"
+    expect_unknown(ann.put(plan, gala.replace(`"Gala"`, `"Gala","notes":"x"`)), "notes")
+
+    desk = `{"name":"Desk","centre_hz":500000000,"bandwidth_hz":100000}`
+    twice = ann.put(plan, gala.replace(desk, "{desk},{desk}"))
+    expect twice.status() == 400 and twice.text_at("error") == "bad_request"
+    expect twice.text_at("field") == "receivers"
+
+    misspelled = third_order.replace("}", `,"revison":1}`)
+    expect_unknown(ann.post("{plan}/reports", misspelled), "revison")
+
+    not_json = ann.call("DELETE", plan, "revision=3")
+    expect not_json.status() == 400 and not_json.text_at("error") == "bad_request"
+
+    expect ann.get(plan).int_at("revision") == 1
+    expect ann.get("{plan}/reports").int_at("reports.size") == 0
+  })
+}
+
 test "a report is read with just the names that each route takes, however they're written" {
   scenarios.run(main.main, () => {
     ann = sign_up("ann")

@@ -1,7 +1,8 @@
 import tasks
 import server/scenarios { kill, start }
 import ./main
-import ./scenes { gala, sign_up }
+import ./plan { Channel }
+import ./scenes { channel_at, finished_report, gala, sign_up, third_order, upload }
 
 with scenarios
 
@@ -62,5 +63,48 @@ test "uploads at the same time each get a revision of their own" {
     for i, revision in revisions {
       expect ann.get("/plans/{id}/revisions/{revision}").text_at("name") == "Take {i}"
     }
+  })
+}
+
+test "plans are listed 50 at a time, or up to 200" {
+  scenarios.run(main.main, () => {
+    ann = sign_up("ann")
+    ids = List.filled_by(51, _ => ann.post("/plans", gala).text_at("id"))
+    first = json.decode<PlanList>(ann.get("/plans").body)
+    cursor = first.next else panic("there's another page")
+    rest = json.decode<PlanList>(ann.get("/plans?cursor={cursor}").body)
+    expect first.plans.size == 50 and rest.next is none
+    expect (first.plans + rest.plans).map(listed => listed.id) == ids
+
+    expect json.decode<PlanList>(ann.get("/plans?limit=200").body)
+      == PlanList { plans: first.plans + rest.plans, next: none }
+    for limit in [0, 201] {
+      refusal = ann.get("/plans?limit={limit}")
+      expect refusal.status() == 400 and refusal.text_at("field") == "limit"
+    }
+  })
+}
+
+test "names are ordered and measured in bytes" {
+  mixed = Plan {
+    name: "Mixed",
+    transmitters: ["b", "Mic 2", "É", "Mic 10", "B"].map(name => channel_at(name, 100_000_000)),
+    receivers: [Channel { name: "Desk", centre_hz: 500_000_000, bandwidth_hz: 100_000 }],
+  }
+
+  scenarios.run(main.main, () => {
+    ann = sign_up("ann")
+    id = upload(ann, mixed)
+    report = finished_report(ann, id, third_order)
+    expect report.int_at("row_count") == 0
+    for shown in [ann.get("/plans/{id}"), ann.get("/reports/{report.text_at("id")}/summary")] {
+      expect List.filled_by(5, i => shown.text_at("transmitters.{i}.name"))
+        == ["B", "Mic 10", "Mic 2", "b", "É"]
+    }
+
+    longest = "é".repeat(50)
+    expect ann.post("/plans", gala.replace("Gala", longest)).status() == 201
+    refusal = ann.post("/plans", gala.replace("Gala", "{longest}a"))
+    expect refusal.status() == 400 and refusal.text_at("field") == "name"
   })
 }

@@ -108,6 +108,25 @@ test "products that are left out count towards neither limit" {
   })
 }
 
+test "a coordinator has at most 100 reports, and deleting one makes room for another" {
+  scenarios.run(main.main, () => {
+    (ann, bo) = (sign_up("ann"), sign_up("bo"))
+    paths = List.filled_by(3, _ => "/plans/{ann.post("/plans", gala).text_at("id")}/reports")
+    ids = List.filled_by(100, i => ann.post(paths[i % 2], third_order).text_at("id"))
+    refusal = ann.post(paths[2], third_order)
+    expect refusal.status() == 409
+    expect refusal.text_at("message") == "You have 100 reports. Delete one first."
+    expect ann.get(paths[2]).int_at("reports.size") == 0
+
+    bos = bo.post("/plans", gala).text_at("id")
+    expect bo.post("/plans/{bos}/reports", third_order).status() == 202
+
+    expect ann.delete("/reports/{ids[0]}").status() == 204
+    expect ann.post(paths[2], third_order).status() == 202
+    expect ann.post(paths[2], third_order).status() == 409
+  })
+}
+
 // This runs many times, each with a different fault inside `simulate`: a crash, a power loss, a
 // full disk or a failed sync, at each write and sync in turn.
 test "whatever fails, an accepted report is finished, and a retry doesn't ask for it twice" {

@@ -5,7 +5,8 @@ import ./plan { Channel }
 import ./product { Criteria }
 import ./samples { plan_of }
 import ./scenes {
-  concert, concert_criteria, concert_rows, finished_report, gala, sign_up, third_order, upload,
+  channel_at, concert, concert_criteria, concert_rows, finished_report, gala, grid, grid_criteria,
+  sign_up, third_order, upload,
 }
 import ./search
 import ./state { chunk_rows }
@@ -40,6 +41,21 @@ const fifth_order = `{"max_order":5,"margin_hz":25}`
 
 fn get_page(client: TestClient, id: Str, query: Str) -> PageReply {
   json.decode<PageReply>(client.get("/reports/{id}/rows?{query}").body)
+}
+
+test "a page has the closest 100 rows, unless its query says otherwise" {
+  scenarios.run(main.main, () => {
+    ann = sign_up("ann")
+    id = finished_report(ann, upload(ann, grid), grid_criteria).text_at("id")
+    page = ann.get("/reports/{id}/rows")
+    expect page.int_at("row_count") == 50_000 and page.int_at("rows.size") == 100
+    expect page.json_at("rows.0.terms") == `[{"transmitter":"T0","coefficient":2}]`
+    expect page.text_at("rows.0.receiver") == "R0" and page.int_at("rows.0.gap_hz") == 400_000_000
+    expect page.json_at("rows.99.terms")
+      == `[{"transmitter":"T1","coefficient":1},{"transmitter":"T2","coefficient":1}]`
+    expect page.text_at("rows.99.receiver") == "R17"
+    expect page.int_at("rows.99.gap_hz") == 400_003_000
+  })
 }
 
 test "every row comes once, across switches of ranking, new revisions and restarts" {
@@ -240,6 +256,24 @@ fn cells_of(sheet: Str) -> List<List<Text>> {
   csv.rows(sheet.strip_prefix("\u{feff}") else panic("it has no byte-order mark"), ',')
 }
 
+test "a download is an attachment with a byte-order mark, and lines that end in CR LF" {
+  scenarios.run(main.main, () => {
+    ann = sign_up("ann")
+    plan_id = ann.post("/plans", concert).text_at("id")
+    id = finished_report(ann, plan_id, concert_criteria("[5,5,3]")).text_at("id")
+    sheet = ann.get("/reports/{id}/rows.csv?transmitter=B&receiver=P")
+    name = "near-misses-{id}-revision-1.csv"
+    expect sheet.header("content-disposition")
+      == "attachment; filename=\"{name}\"; filename*=UTF-8''{name}"
+    expect sheet.body
+      == "\u{feff}revision,receiver,product,order,frequency_hz,width_hz,offset_hz,gap_hz\r\n"
+        + `1,P,"3*A - 2*B","5","498000000","0","0","0"`
+        + "\r\n"
+        + `1,P,"2*B - C","3","497700000","0","-300000","300000"`
+        + "\r\n"
+  })
+}
+
 test "a download is a sheet in which no name can run as a formula" {
   scenarios.run(main.main, () => {
     ann = sign_up("ann")
@@ -292,11 +326,7 @@ test "a download tells two products apart when a name has a minus in it" {
     transmitters = [("A - B", 900), ("C", 400), ("A", 700), ("B - C", 200)]
     plan = Plan {
       ..plan_of([(1, 0)], [(500, 0)]),
-      transmitters: transmitters.map(((name, hz)) => Channel {
-        name,
-        centre_hz: hz,
-        bandwidth_hz: 0,
-      }),
+      transmitters: transmitters.map(((name, hz)) => channel_at(name, hz)),
     }
 
     id = finished_report(ann, upload(ann, plan), `{"max_order":2,"margin_hz":0}`).text_at("id")

@@ -1,7 +1,7 @@
 // Helpers for tests that run the real server on a simulated network, disk and clock.
 import json { Json }
 import server/scenarios { Reply, TestClient, anonymous, as_user, becomes_true }
-import ./plan { Channels, Plan }
+import ./plan { Channel, Channels, Plan }
 import ./samples { plan_of }
 
 pub fn sign_up(name: Str) -> TestClient {
@@ -62,6 +62,19 @@ pub const forty = plan_of(List.filled_by(40, i => (500_000_000 + 1_000 * i, 0)),
 
 pub const forty_criteria =
   `{"max_order":5,"margin_hz":3000000000,"max_order_by_contributors":[5,5,3]}`
+
+// With `grid_criteria`, each of the 2,500 products is near every receiver.
+pub const grid = Plan {
+  name: "Grid",
+  transmitters: List.filled_by(50, i => channel_at("T{i}", 500_000_000 + 1_000 * i)),
+  receivers: List.filled_by(20, i => channel_at("R{i}", 600_000_000)),
+}
+
+pub const grid_criteria = `{"max_order":2,"margin_hz":2000000000}`
+
+pub fn channel_at(name: Str, centre_hz: Int) -> Channel {
+  Channel { name, centre_hz, bandwidth_hz: 0 }
+}
 
 data Upload is Json { name: Text, transmitters: Channels, receivers: Channels }
 

@@ -1,0 +1,1 @@
+[Õõžþ&Aš"YýÀ¤Z!°¹²Ò%Þ)Âñ.ÉÔ,©µx¦
