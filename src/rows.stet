@@ -7,18 +7,17 @@ import server/http { Request, SignedIn }
 import server/sheets
 import server/slots
 import server/verbs { Verbs }
-import ./access { Viewer }
-import ./definition { wanted_rows }
+import ./access
 import ./filter { Filter }
-import ./matches { Matches }
+import ./listing { Listing }
 import ./names { Coordinator }
-import ./paging { Cursor, Page, has_sizes }
+import ./paging { Cursor }
 import ./passes
 import ./plan { Plan }
 import ./product { NearMiss, Term }
-import ./ranking { Ranking, are_ranked, is_split_by_order }
-import ./saved
-import ./state { State, database }
+import ./ranking { Ranking }
+import ./ready { Ready, ready_report }
+import ./state { database }
 
 pub fn add_routes(edit router: http.Router<Text>) {
   router.read("GET /reports/:id/rows", show_page)
@@ -30,110 +29,6 @@ pub fn add_routes(edit router: http.Router<Text>) {
     http.Options { cpu: 10s },
     group => group.stream("GET /reports/:id/rows.csv", download),
   )
-}
-
-// A finished report, and the plan whose channels its rows refer to.
-pub data Ready { id: Text, revision: Int, plan: Plan, run_sizes: List<Size> }
-
-pub fn ready_report(state: State, viewer: Viewer, id: Str) -> Ready {
-  // Rows are shown with the names from the report's own revision.
-  claim if succeeds {
-    result.id == id
-      and saved.report(state, viewer.owner(), id) is some(report)
-      and report.outcome == some(:ready(result.run_sizes))
-      and result.revision == report.revision
-      and saved.revision(state, viewer.owner(), report.plan_id, report.revision) == result.plan
-  }
-
-  report = access.report(state, viewer, id)
-  run_sizes = match report.outcome {
-    some(:ready(sizes)) => sizes
-    some(:too_many_rows) => fail error.conflict("The report failed.", code: "report_failed")
-    none => fail error.conflict("The report isn't ready yet.", code: "report_pending")
-  }
-
-  plan = access.revision(state, viewer, report.plan_id, report.revision)
-  Ready { id, revision: report.revision, plan, run_sizes }
-}
-
-pub spec fn Ready.has_runs(self, state: State, viewer: Viewer, ranked: [List<NearMiss>]) -> Bool {
-  has_sizes(ranked, @run_sizes)
-    and every run in 0..ranked.size { saved.has_run(state, viewer.owner(), @id, run, ranked[run]) }
-}
-
-// The rows of a report that match a filter. A cursor counts only these.
-data Listing { filter: Filter, runs: List<Matches>, run_sizes: List<Size> }
-
-spec fn Listing.is_from(self, state: State, viewer: Viewer, ranked: [List<NearMiss>]) -> Bool {
-  @runs.size == ranked.size and @run_sizes.size == ranked.size and every run in 0..ranked.size {
-    @runs[run].are_from(state, viewer, @filter, ranked[run])
-      and @run_sizes[run] == wanted_rows(@filter, ranked[run]).size
-  }
-}
-
-fn Ready.narrow(self, state: State, viewer: Viewer, filter: Filter) -> Listing {
-  claim every ranked: List<List<NearMiss>> {
-    if succeeds and @has_runs(state, viewer, ranked) {
-      result.filter == filter and result.is_from(state, viewer, ranked)
-    }
-  }
-
-  var runs = List<Matches>()
-  for run, size in @run_sizes {
-    invariant runs.size == run
-    invariant every ranked: List<List<NearMiss>> {
-      if @has_runs(state, viewer, ranked) {
-        every i in 0..run { runs[i].are_from(state, viewer, filter, ranked[i]) }
-      }
-    }
-
-    runs.push(Matches.find(state, viewer, @id, run, size, filter))
-  }
-
-  Listing { filter, run_sizes: runs.map(matches => matches.size()), runs }
-}
-
-fn Listing.page(
-  self,
-  state: State,
-  viewer: Viewer,
-  cursor: Cursor,
-  sort: Ranking,
-  limit: Size,
-) -> Page {
-  // If the report's ranked runs were saved, this is the page of their matching rows that's due.
-  claim every ranked: List<List<NearMiss>> {
-    every narrowed: List<List<NearMiss>> {
-      if succeeds
-          and cursor.fits(@run_sizes)
-          and @is_from(state, viewer, ranked)
-          and is_split_by_order(ranked)
-          and are_ranked(sort, ranked)
-          and @filter.narrows(ranked, narrowed) {
-        result.follows(narrowed, cursor, sort) and result.is_filled(@run_sizes, limit)
-      }
-    }
-  } by {
-    @filter.keeps_order(ranked, narrowed, sort)
-  }
-
-  var windows = List<List<NearMiss>>()
-  for run, matches in @runs {
-    invariant windows.size == run
-    invariant every ranked: List<List<NearMiss>> {
-      if cursor.fits(@run_sizes) and @is_from(state, viewer, ranked) {
-        every i in 0..run {
-          (at, wanted) = (cursor.positions[i], wanted_rows(@filter, ranked[i]))
-          windows[i] == wanted[at..min(at + limit, wanted.size)]
-        }
-      }
-    }
-
-    (from, to) = cursor.window(@run_sizes, run, limit)
-    windows.push(matches.read(state, viewer, from, to))
-  }
-
-  cursor.page(@run_sizes, windows, sort, limit)
 }
 
 type PageSize = Int where 1 <= it <= 5_000
@@ -180,7 +75,7 @@ fn read_page(caller: SignedIn<Text>, request: Request, id: Str, wanted: Wanted) 
     viewer = access.viewer_for(caller)
     report = ready_report(state, viewer, id)
     filter = Filter.named(report.plan, wanted.receiver, wanted.transmitter)
-    listing = report.narrow(state, viewer, filter)
+    listing = Listing.find(state, viewer, report, filter)
     cursor = error.check_field(
       "cursor",
       Cursor.parse(wanted.cursor, filter.scope(id), listing.run_sizes),
@@ -247,9 +142,9 @@ fn send_sheet(
   (report, listing) = in_turn_if_narrowed(wanted.receiver, wanted.transmitter, () => {
     database.read(request, state => {
       viewer = access.viewer_for(caller)
-      ready = ready_report(state, viewer, id)
-      filter = Filter.named(ready.plan, wanted.receiver, wanted.transmitter)
-      (ready, ready.narrow(state, viewer, filter))
+      found = ready_report(state, viewer, id)
+      filter = Filter.named(found.plan, wanted.receiver, wanted.transmitter)
+      (found, Listing.find(state, viewer, found, filter))
     })
   })
 

@@ -6,7 +6,7 @@ import ./access { Viewer }
 import ./names { Coordinator }
 import ./passes
 import ./product { NearMiss }
-import ./rows { Ready, ready_report }
+import ./ready { Ready, ready_report }
 import ./runs
 import ./state { State, chunk_rows, database }
 import ./summary { Figures, Summary }
