@@ -6,22 +6,25 @@ import ./plan { Channel, Plan }
 import ./product { NearMiss }
 import ./ranking { Ranking, are_ranked, is_split_by_order }
 
-// Each is a position in the report's revision of the plan, or none for any.
-pub data Filter { receiver: Size? = none, transmitter: Size? = none }
+// A choice of receiver and transmitter, in which none means any. A request chooses by name, with a
+// `Filter<Text>`. A plain `Filter` has their positions in the report's revision, as a row does.
+pub data Filter<Id = Size> { receiver: Id?, transmitter: Id? }
+
+pub fn Filter.is_empty(self) -> Bool { @receiver is none and @transmitter is none }
 
 // Fails with 400 if the plan has no such channel.
-pub fn Filter.named(plan: Plan, receiver: Text?, transmitter: Text?) -> Filter {
+pub fn look_up(plan: Plan, names: Filter<Text>) -> Filter {
   claim if succeeds {
-    is_named(plan.receivers, result.receiver, receiver)
-      and is_named(plan.transmitters, result.transmitter, transmitter)
+    is_named(plan.receivers, result.receiver, names.receiver)
+      and is_named(plan.transmitters, result.transmitter, names.transmitter)
   }
 
   claim succeeds
-    == (is_known(plan.receivers, receiver) and is_known(plan.transmitters, transmitter))
+    == (is_known(plan.receivers, names.receiver) and is_known(plan.transmitters, names.transmitter))
 
   Filter {
-    receiver: position_of("receiver", plan.receivers, receiver),
-    transmitter: position_of("transmitter", plan.transmitters, transmitter),
+    receiver: position_of("receiver", plan.receivers, names.receiver),
+    transmitter: position_of("transmitter", plan.transmitters, names.transmitter),
   }
 }
 
@@ -40,51 +43,49 @@ fn position_of(field: Str, channels: [Channel], name: Text?) -> Size? {
   some(error.check_field(field, found, "isn't in this report's revision"))
 }
 
-pub fn Filter.is_empty(self) -> Bool { @receiver is none and @transmitter is none }
+pub fn keeps(filter: Filter, row: NearMiss) -> Bool {
+  claim result == is_wanted(filter, row)
 
-pub fn Filter.keeps(self, row: NearMiss) -> Bool {
-  claim result == is_wanted(self, row)
-
-  if @receiver is some(receiver) and row.receiver != receiver { return false }
-  transmitter = @transmitter else return true
+  if filter.receiver is some(receiver) and row.receiver != receiver { return false }
+  transmitter = filter.transmitter else return true
   row.terms.any(term => term.transmitter == transmitter)
 }
 
 // Whether `narrowed` has the matching rows of each of `runs`.
-pub spec fn Filter.narrows(self, runs: [List<NearMiss>], narrowed: [List<NearMiss>]) -> Bool {
+pub spec fn narrows(filter: Filter, runs: [List<NearMiss>], narrowed: [List<NearMiss>]) -> Bool {
   narrowed.size == runs.size
-    and every run in 0..runs.size { narrowed[run] == wanted_rows(self, runs[run]) }
+    and every run in 0..runs.size { narrowed[run] == wanted_rows(filter, runs[run]) }
 }
 
 // A reader at the start has each matching row to come as often as the report has it, and no other.
-pub proof fn Filter.leaves_just_matches(
-  self,
+pub proof fn leaves_just_matches(
+  filter: Filter,
   runs: [List<NearMiss>],
   narrowed: [List<NearMiss>],
   start: Cursor,
   row: NearMiss,
 ) {
-  require @narrows(runs, narrowed), start.positions.all(at => at == 0)
+  require narrows(filter, runs, narrowed), start.positions.all(at => at == 0)
   claim times_unread(narrowed, start, row)
-    == if is_wanted(self, row) { times_unread(runs, start, row) } else { 0 }
+    == if is_wanted(filter, row) { times_unread(runs, start, row) } else { 0 }
 }
 
 // Narrowed runs have what paging needs.
-pub proof fn Filter.keeps_order(
-  self,
+pub proof fn keeps_order(
+  filter: Filter,
   runs: [List<NearMiss>],
   narrowed: [List<NearMiss>],
   ranking: Ranking,
 ) {
-  require @narrows(runs, narrowed), is_split_by_order(runs), are_ranked(ranking, runs)
+  require narrows(filter, runs, narrowed), is_split_by_order(runs), are_ranked(ranking, runs)
   claim is_split_by_order(narrowed) and are_ranked(ranking, narrowed)
 }
 
 // Returns what a cursor begins with, which differs for each report and filter. Without a filter
 // it's the report's id, as in cursors that were given out before there were filters.
-pub fn Filter.scope(self, report_id: Str) -> Text {
+pub fn cursor_scope(filter: Filter, report_id: Str) -> Text {
   var scope = Text(report_id)
-  if @receiver is some(receiver) { scope.add("~r{receiver}") }
-  if @transmitter is some(transmitter) { scope.add("~t{transmitter}") }
+  if filter.receiver is some(receiver) { scope.add("~r{receiver}") }
+  if filter.transmitter is some(transmitter) { scope.add("~t{transmitter}") }
   scope
 }

@@ -1,16 +1,35 @@
 // Narrows a report that's ready, and reads its matching rows a page at a time.
+import error
+import server/http { Request, SignedIn }
 import ./access { Viewer }
 import ./definition { wanted_rows }
-import ./filter { Filter }
+import ./filter { Filter, keeps_order, look_up, narrows }
 import ./matches { Matches }
 import ./paging { Cursor, Page }
+import ./passes
 import ./product { NearMiss }
 import ./ranking { Ranking, are_ranked, is_split_by_order }
-import ./ready { Ready }
-import ./state { State }
+import ./ready { Ready, ready_report }
+import ./state { State, database }
 
 // The rows of a report that match a filter. A cursor counts only these.
-pub data Listing { filter: Filter, runs: List<Matches>, run_sizes: List<Size> }
+pub data Listing { report: Ready, filter: Filter, runs: List<Matches>, run_sizes: List<Size> }
+
+// Looks up the caller's report, narrows it, and calls `then` in that same read of the store.
+pub fn with_listing<R: Copy + Owned>(
+  caller: SignedIn<Text>,
+  request: Request,
+  id: Str,
+  names: Filter<Text>,
+  then: fn(State, Viewer, take Listing) -> R fails error.Error,
+) -> R {
+  passes.in_turn_if(not names.is_empty(), () => database.read(request, state => {
+    viewer = access.viewer_for(caller)
+    report = ready_report(state, viewer, id)
+    filter = look_up(report.plan, names)
+    then(state, viewer, Listing.find(state, viewer, report, filter))
+  }))
+}
 
 pub spec fn Listing.is_from(self, state: State, viewer: Viewer, ranked: [List<NearMiss>]) -> Bool {
   @runs.size == ranked.size and @run_sizes.size == ranked.size and every run in 0..ranked.size {
@@ -19,10 +38,10 @@ pub spec fn Listing.is_from(self, state: State, viewer: Viewer, ranked: [List<Ne
   }
 }
 
-pub fn Listing.find(state: State, viewer: Viewer, report: Ready, filter: Filter) -> Listing {
+fn Listing.find(state: State, viewer: Viewer, take report: Ready, filter: Filter) -> Listing {
   claim every ranked: List<List<NearMiss>> {
     if succeeds and report.has_runs(state, viewer, ranked) {
-      result.filter == filter and result.is_from(state, viewer, ranked)
+      result.report == report and result.filter == filter and result.is_from(state, viewer, ranked)
     }
   }
 
@@ -38,7 +57,7 @@ pub fn Listing.find(state: State, viewer: Viewer, report: Ready, filter: Filter)
     runs.push(Matches.find(state, viewer, report.id, run, size, filter))
   }
 
-  Listing { filter, run_sizes: runs.map(matches => matches.size()), runs }
+  Listing { report, filter, run_sizes: runs.map(matches => matches.size()), runs }
 }
 
 pub fn Listing.page(
@@ -57,12 +76,12 @@ pub fn Listing.page(
           and @is_from(state, viewer, ranked)
           and is_split_by_order(ranked)
           and are_ranked(sort, ranked)
-          and @filter.narrows(ranked, narrowed) {
+          and narrows(@filter, ranked, narrowed) {
         result.follows(narrowed, cursor, sort) and result.is_filled(@run_sizes, limit)
       }
     }
   } by {
-    @filter.keeps_order(ranked, narrowed, sort)
+    keeps_order(@filter, ranked, narrowed, sort)
   }
 
   var windows = List<List<NearMiss>>()

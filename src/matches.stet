@@ -5,7 +5,7 @@
 // chunks that have the rows in question are read.
 import ./access { Viewer }
 import ./definition { wanted_rows }
-import ./filter { Filter }
+import ./filter { Filter, keeps }
 import ./product { NearMiss }
 import ./runs
 import ./saved
@@ -64,7 +64,7 @@ pub fn Matches.find(
     count = if filter.is_empty() {
       min(run_size - position * chunk_rows, chunk_rows)
     } else {
-      runs.read_chunk(state, viewer, id, run, run_size, position).count(row => filter.keeps(row))
+      runs.read_chunk(state, viewer, id, run, run_size, position).count(row => keeps(filter, row))
     }
 
     before.push(before[position] + count)
@@ -97,7 +97,7 @@ pub fn Matches.read(self, state: State, viewer: Viewer, from: Size, to: Size) ->
     if start >= end { continue }
 
     var found = runs.read_chunk(state, viewer, @id, @run, @run_size, position)
-    found.retain(row => @filter.keeps(row))
+    found.retain(row => keeps(@filter, row))
     rows.extend(found[start - first..end - first])
   }
 

@@ -12,3 +12,8 @@ pub fn in_turn<R, E>(pass: fn() -> R fails E) -> R {
   slots.run_when_free("passes", () => max_passes, longest_wait, max_passes_per_owner, pass)
     else fail error.new(429, "Too many reports are being read. Try again.", code: "busy")
 }
+
+// Calls `read` at once, unless it makes a pass.
+pub fn in_turn_if<R, E>(makes_pass: Bool, read: fn() -> R fails E) -> R {
+  if makes_pass { in_turn(read) } else { read() }
+}

@@ -8,15 +8,14 @@ import server/sheets
 import server/slots
 import server/verbs { Verbs }
 import ./access
-import ./filter { Filter }
-import ./listing { Listing }
+import ./filter { Filter, cursor_scope }
+import ./listing { with_listing }
 import ./names { Coordinator }
 import ./paging { Cursor }
-import ./passes
 import ./plan { Plan }
 import ./product { NearMiss, Term }
 import ./ranking { Ranking }
-import ./ready { Ready, ready_report }
+import ./ready { Ready }
 import ./state { database }
 
 pub fn add_routes(edit router: http.Router<Text>) {
@@ -61,33 +60,21 @@ PageReply is Json { writes_null = true }
 
 fn show_page(caller: Coordinator<Wanted>, request: Request, id: Str) -> PageReply {
   wanted = caller.query
-  in_turn_if_narrowed(wanted.receiver, wanted.transmitter, () => {
-    read_page(caller.signed_in, request, id, wanted)
-  })
-}
-
-fn in_turn_if_narrowed<R, E>(receiver: Text?, transmitter: Text?, read: fn() -> R fails E) -> R {
-  if receiver is none and transmitter is none { read() } else { passes.in_turn(read) }
-}
-
-fn read_page(caller: SignedIn<Text>, request: Request, id: Str, wanted: Wanted) -> PageReply {
-  database.read(request, state => {
-    viewer = access.viewer_for(caller)
-    report = ready_report(state, viewer, id)
-    filter = Filter.named(report.plan, wanted.receiver, wanted.transmitter)
-    listing = Listing.find(state, viewer, report, filter)
+  names = Filter { receiver: wanted.receiver, transmitter: wanted.transmitter }
+  with_listing(caller.signed_in, request, id, names, (state, viewer, listing) => {
+    scope = cursor_scope(listing.filter, id)
     cursor = error.check_field(
       "cursor",
-      Cursor.parse(wanted.cursor, filter.scope(id), listing.run_sizes),
+      Cursor.parse(wanted.cursor, scope, listing.run_sizes),
       "isn't from this report, with this receiver and transmitter",
     )
 
     page = listing.page(state, viewer, cursor, wanted.sort, wanted.limit)
     PageReply {
-      revision: report.revision,
+      revision: listing.report.revision,
       row_count: listing.run_sizes.sum(),
-      rows: page.rows.map(row => row_reply(report.plan, row)),
-      next: page.next.map(next => next.to_text(filter.scope(id))),
+      rows: page.rows.map(row => row_reply(listing.report.plan, row)),
+      next: page.next.map(next => next.to_text(scope)),
     }
   })
 }
@@ -139,15 +126,9 @@ fn send_sheet(
   id: Str,
   wanted: WantedDownload,
 ) {
-  (report, listing) = in_turn_if_narrowed(wanted.receiver, wanted.transmitter, () => {
-    database.read(request, state => {
-      viewer = access.viewer_for(caller)
-      found = ready_report(state, viewer, id)
-      filter = Filter.named(found.plan, wanted.receiver, wanted.transmitter)
-      (found, Listing.find(state, viewer, found, filter))
-    })
-  })
-
+  names = Filter { receiver: wanted.receiver, transmitter: wanted.transmitter }
+  listing = with_listing(caller, request, id, names, (_, _, found) => found)
+  report = listing.report
   head = http.bytes(200, sheets.content_type, [])
     .as_attachment("near-misses-{id}-revision-{report.revision}.csv")
 
