@@ -15,6 +15,7 @@ import server/saved_state_disk
 import ./access
 import ./accounts
 import ./computing
+import ./downloads
 import ./plans
 import ./privacy
 import ./reports
@@ -36,6 +37,7 @@ fn add_routes(edit router: http.Router<Text>) {
   plans.add_routes(edit router)
   reports.add_routes(edit router)
   rows.add_routes(edit router)
+  downloads.add_routes(edit router)
   summaries.add_routes(edit router)
   computing.add_workers(edit router)
   sweeping.add_sweeper(edit router)

@@ -2,13 +2,14 @@ import gzip
 import server/scenarios { TestClient, kill, start }
 import ./main
 import ./plan { Channel }
-import ./product { Criteria }
-import ./samples { plan_of }
+import ./product { Criteria, Term }
+import ./samples { plan_of, row_with }
 import ./scenes {
-  channel_at, concert, concert_criteria, concert_rows, finished_report, gala, grid, grid_criteria,
+  cells_of, concert, concert_criteria, concert_rows, finished_report, gala, grid, grid_criteria,
   sign_up, third_order, upload,
 }
 import ./search
+import ./sheet { columns }
 import ./state { chunk_rows }
 
 with scenarios
@@ -31,6 +32,20 @@ test "a row shows its product, its width and how close it comes" {
     expect ann.get("/reports/{empty}/rows").body
       == `{"revision":2,"row_count":0,"rows":[],"next":null}`
   })
+}
+
+type Contributors = List<(Channel, Int)> where 1 <= it.size <= 4
+
+test "whatever the names are, a row shows its own receiver and terms" (
+  receiver: Channel,
+  drawn: Contributors,
+) {
+  plan = Plan { name: "Sample", transmitters: drawn.map(each => each.0), receivers: [receiver] }
+  terms = List.filled_by(drawn.size, i => Term { transmitter: i, coefficient: drawn[i].1 })
+  shown = row_reply(plan, row_with(terms))
+  expect shown.receiver == receiver.name
+  expect shown.terms
+    == drawn.map(((channel, coefficient)) => TermReply { transmitter: channel.name, coefficient })
 }
 
 // These are evenly spaced, so many rows tie, and a run has several chunks.
@@ -239,67 +254,6 @@ test "each matching row comes once, across chunks, switches of ranking and resta
   })
 }
 
-fn formula_of(coefficients: [Int]) -> Text {
-  terms =
-    List.filled_by(coefficients.size, i => Term { transmitter: i, coefficient: coefficients[i] })
-  formula(crowded, terms)
-}
-
-test formula_of {
-  [3]         => "3*0000"
-  [1, 1]      => "0000 + 0001"
-  [2, -1, 1]  => "2*0000 + 0002 - 0001"
-  [-2, -1, 4] => "4*0002 - 2*0000 - 0001"
-}
-
-fn cells_of(sheet: Str) -> List<List<Text>> {
-  csv.rows(sheet.strip_prefix("\u{feff}") else panic("it has no byte-order mark"), ',')
-}
-
-test "a download is an attachment with a byte-order mark, and lines that end in CR LF" {
-  scenarios.run(main.main, () => {
-    ann = sign_up("ann")
-    plan_id = ann.post("/plans", concert).text_at("id")
-    id = finished_report(ann, plan_id, concert_criteria("[5,5,3]")).text_at("id")
-    sheet = ann.get("/reports/{id}/rows.csv?transmitter=B&receiver=P")
-    name = "near-misses-{id}-revision-1.csv"
-    expect sheet.header("content-disposition")
-      == "attachment; filename=\"{name}\"; filename*=UTF-8''{name}"
-    expect sheet.body
-      == "\u{feff}revision,receiver,product,order,frequency_hz,width_hz,offset_hz,gap_hz\r\n"
-        + `1,P,"3*A - 2*B","5","498000000","0","0","0"`
-        + "\r\n"
-        + `1,P,"2*B - C","3","497700000","0","-300000","300000"`
-        + "\r\n"
-  })
-}
-
-test "a download is a sheet in which no name can run as a formula" {
-  scenarios.run(main.main, () => {
-    ann = sign_up("ann")
-    risky = gala.replace(`"A"`, `"Z, \"lead\""`).replace("Desk", "=1+1")
-    plan_id = ann.post("/plans", risky).text_at("id")
-    id = finished_report(ann, plan_id, third_order).text_at("id")
-    sheet = ann.get("/reports/{id}/rows.csv")
-    expect sheet.header("content-type") == "text/csv; charset=utf-8"
-    expect sheet.header("content-disposition").contains("revision-1.csv")
-    row: List<Text> = [
-      "1",
-      "'=1+1",
-      `2*Z, "lead" - B`,
-      "3",
-      "499600000",
-      "600000",
-      "-400000",
-      "50000",
-    ]
-    expect cells_of(sheet.body) == [columns, row]
-
-    empty = finished_report(ann, plan_id, `{"max_order":2,"margin_hz":0}`).text_at("id")
-    expect cells_of(ann.get("/reports/{empty}/rows.csv").body) == [columns]
-  })
-}
-
 test "a download has the same rows as the pages, and both can be compressed" {
   scenarios.run(main.main, () => {
     ann = sign_up("ann")
@@ -318,111 +272,4 @@ test "a download has the same rows as the pages, and both can be compressed" {
       expect gzip.decompress(packed.bytes(), 1 << 20, :gzip) == ann.get(path).bytes()
     }
   })
-}
-
-test "a download tells two products apart when a name has a minus in it" {
-  scenarios.run(main.main, () => {
-    ann = sign_up("ann")
-    transmitters = [("A - B", 900), ("C", 400), ("A", 700), ("B - C", 200)]
-    plan = Plan {
-      ..plan_of([(1, 0)], [(500, 0)]),
-      transmitters: transmitters.map(((name, hz)) => channel_at(name, hz)),
-    }
-
-    id = finished_report(ann, upload(ann, plan), `{"max_order":2,"margin_hz":0}`).text_at("id")
-    sheet = cells_of(ann.get("/reports/{id}/rows.csv").body)
-    expect sheet.size == 3 and sheet[1] != sheet[2]
-  })
-}
-
-// Reads a product as NOTES.md describes it, and returns each name with its coefficient.
-fn read_formula(text: Str) -> List<(Text, Int)> {
-  var terms = List<(Text, Int)>(), rest = Text(text), sign = 1
-  loop {
-    var size = 1
-    (digits, after) = rest.cut('*')
-    if after is some(name) and digits.parse_digits(10) is some(k) {
-      size = Int(k)
-      rest = Text(name)
-    }
-
-    (name, end) = read_name(rest)
-    terms.push((name, sign * size))
-    if end == rest.size { return terms }
-    sign = if rest[end..].starts_with(" - ") { -1 } else { 1 }
-    rest = Text(rest[end + 3..])
-  }
-}
-
-// Returns the name that `text` begins with, and where it ends.
-fn read_name(text: Str) -> (Text, Int) {
-  is_quoted = text.starts_with(`"`)
-  for end in 1..=text.size {
-    (name, rest) = (text[..end], text[end..])
-    if not (rest.is_empty() or rest.starts_with(" + ") or rest.starts_with(" - ")) { continue }
-    if not is_quoted { return (name, end) }
-    if name.count(`"`) % 2 == 0 { return (name[1..end - 1].replace(`""`, `"`), end) }
-  }
-
-  panic("a quote isn't closed")
-}
-
-// What names are made of here: each thing that means something in a product or in a sheet.
-table Piece | text: Str {
-  letter    | "A"
-  digit     | "2"
-  times     | "*"
-  plus      | "+"
-  minus     | "-"
-  added     | " + "
-  taken     | " - "
-  space     | " "
-  quote     | "\""
-  comma     | ","
-  equals    | "="
-  mark      | "'"
-}
-
-type Pieces = List<Piece> where 1 <= it.size <= 5 and it.any(piece => piece is not :space)
-type Coefficient = Int where -12 <= it <= 12 and it != 0
-type Multiple = Int where 1 <= it <= 12
-type OtherTerms = List<(Pieces, Coefficient)> where it.size <= 3
-
-fn channel_named(pieces: Pieces) -> Channel {
-  Channel { name: pieces.map(piece => piece.text).join(""), centre_hz: 1, bandwidth_hz: 0 }
-}
-
-// A product that isn't below 0 Hz has a term that's added.
-test "whatever the names are, a row's receiver and product can be read back from a sheet" (
-  receiver: Pieces,
-  others: OtherTerms,
-  added: (Pieces, Multiple),
-) {
-  var drawn = copy others
-  drawn.push((added.0, added.1))
-  plan = Plan {
-    name: "Sample",
-    transmitters: drawn.map(((pieces, _)) => channel_named(pieces)),
-    receivers: [channel_named(receiver)],
-  }
-
-  terms = List.filled_by(drawn.size, i => Term { transmitter: i, coefficient: drawn[i].1 })
-  row = NearMiss {
-    terms,
-    receiver: 0,
-    order: 2,
-    frequency_hz: 0,
-    width_hz: 0,
-    offset_hz: 0,
-    gap_hz: 0,
-  }
-
-  var sheet = csv.Writer.for_people(',', [:general, :words, :words])
-  write_row(edit sheet, Ready { id: "r", revision: 1, plan, run_sizes: [1] }, row)
-
-  cells = csv.rows(sheet.take_text(), ',')[0].map(cell => csv.unescape_formula(cell))
-  shown = row_reply(plan, row)
-  expect cells[1] == shown.receiver
-  expect read_formula(cells[2]).sorted()
-    == shown.terms.map(term => (Text(term.transmitter), term.coefficient)).sorted()
 }

@@ -1,6 +1,6 @@
-// Plans for tests.
+// Plans and rows for tests.
 import ./plan { Channel, Channels, Plan }
-import ./product { Criteria, Order, OrderLimits }
+import ./product { Criteria, NearMiss, Order, OrderLimits, Term }
 
 // Makes a plan from each channel's centre and bandwidth.
 pub fn plan_of(transmitters: [(Int, Int)], receivers: [(Int, Int)]) -> Plan {
@@ -11,6 +11,11 @@ fn channels(bands: [(Int, Int)]) -> Channels {
   List.filled_by(bands.size, i => {
     Channel { name: "{i.zero_pad(4)}", centre_hz: bands[i].0, bandwidth_hz: bands[i].1 }
   })
+}
+
+// Makes a row near the first receiver, for a test that doesn't look at its numbers.
+pub fn row_with(terms: [Term]) -> NearMiss {
+  NearMiss { terms, receiver: 0, order: 2, frequency_hz: 0, width_hz: 0, offset_hz: 0, gap_hz: 0 }
 }
 
 // These are small, so that ties, touching edges and products at 0 Hz are common.

@@ -1,4 +1,5 @@
 // Helpers for tests that run the real server on a simulated network, disk and clock.
+import csv
 import json { Json }
 import server/scenarios { Reply, TestClient, anonymous, as_user, becomes_true }
 import ./plan { Channel, Channels, Plan }
@@ -93,4 +94,8 @@ pub fn once_ready(client: TestClient, id: Str, time_limit: Duration = 1m) -> Rep
 // Asks for a report, and returns its status once it's ready.
 pub fn finished_report(client: TestClient, plan_id: Str, criteria: Str) -> Reply {
   once_ready(client, client.post("/plans/{plan_id}/reports", criteria).text_at("id"))
+}
+
+pub fn cells_of(sheet: Str) -> List<List<Text>> {
+  csv.rows(sheet.strip_prefix("\u{feff}") else panic("it has no byte-order mark"), ',')
 }
