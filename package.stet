@@ -7,5 +7,5 @@ limits src/main.stet
   // `including` lets an operator link a subfolder to another disk, which they name in MORE_DATA.
   may edit ($DATA or data) including $MORE_DATA
   nobody may use saved_state.Tx.skip_proof
-  // The routes for plans and reports take their caller from src/names.stet.
+  // The routes for plans and reports take their caller from src/requests.stet.
   only src/accounts may use http.SignedIn.admit

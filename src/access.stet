@@ -7,7 +7,7 @@ import server/saved_state { Tx }
 import ./plan { Plan }
 import ./state { Chunk, PlanHead, Report, State }
 
-// Who is asking. The field is private, so that handlers can't test a role or read a row themselves.
+// Who is asking. The field is private, so that handlers can't read a row themselves.
 pub check Viewer { reader: Reader }
 
 pub fn viewer_for(caller: http.SignedIn<Text>) -> Viewer {

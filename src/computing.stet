@@ -37,17 +37,17 @@ const chunks_per_change = 20  // Other writers wait for each change.
 pub data ReportKey { owner: Text, id: Text }
 ReportKey is Json { is_saved = true }
 
-data SmallJobs {}
+data SavedSmallJobs {}
 
-SmallJobs is jobs.Queue {
+SavedSmallJobs is jobs.Queue {
   name = "small_reports"
   Value = ReportKey
 }
 
 // An older build saved every report's job under this name, so it may have small ones too.
-data LargeJobs {}
+data SavedLargeJobs {}
 
-LargeJobs is jobs.Queue {
+SavedLargeJobs is jobs.Queue {
   name = "reports"
   Value = ReportKey
 }
@@ -62,30 +62,31 @@ const job_options = jobs.Options {
 
 pub data Work { key: ReportKey, plan: Plan, criteria: Criteria }
 
-pub locked port LargeReports = work_queue.Queue<Work, Outcome?>
+// The large reports whose jobs are waiting for a worker. This queue is only in memory, and the jobs
+// in `SavedLargeJobs` fill it again after a restart.
+pub locked port WorkerQueue = work_queue.Queue<Work, Outcome?>
 
 // Only running jobs add to the queue, so there's always room.
-pub fn new_queue() -> work_queue.Queue<Work, Outcome?> { work_queue.new(max_jobs, reserve: 0) }
+pub fn new_worker_queue() -> work_queue.Queue<Work, Outcome?> {
+  work_queue.new(max_jobs, reserve: 0)
+}
 
 // Call this in the change that adds the report.
 pub fn schedule(edit tx: Tx, report_id: Str, plan: Plan, criteria: Criteria) {
   key = ReportKey { owner: tx.user_id, id: report_id }
   if is_small(plan, criteria) {
-    SmallJobs {}.add(edit tx, key.owner, key)
+    SavedSmallJobs {}.add(edit tx, key.owner, key)
   } else {
-    LargeJobs {}.add(edit tx, key.owner, key)
+    SavedLargeJobs {}.add(edit tx, key.owner, key)
   }
 }
 
 pub fn add_workers(edit router: http.Router<Text>) {
-  database.background(edit router, operator => run_queue(SmallJobs {}, operator))
-  database.background(edit router, operator => run_queue(LargeJobs {}, operator))
+  database.background(edit router, operator => run_queue(SavedSmallJobs {}, operator))
+  database.background(edit router, operator => run_queue(SavedLargeJobs {}, operator))
   database.background(edit router, operator => {
     tasks.each_index(large_workers, _ => {
-      work_queue.worker(
-        LargeReports,
-        work => until_deleted(work.key, () => compute(operator, work)),
-      )
+      work_queue.worker(WorkerQueue, work => until_deleted(work.key, () => compute(operator, work)))
     })
   })
 }
@@ -104,7 +105,7 @@ fn run_queue<Q: jobs.Queue of ReportKey>(queue: Q, operator: Operator) {
 fn run_job(operator: Operator, key: ReportKey) -> Outcome? {
   work = try database.change(rules.no_caller(), (state, tx) => load(state, edit tx, operator, key))
   if is_small(work.plan, work.criteria) { return compute(operator, work) }
-  until_deleted(key, () => work_queue.call(LargeReports, work))
+  until_deleted(key, () => work_queue.call(WorkerQueue, work))
 }
 
 // Cancels `run` and returns none if the report is deleted meanwhile. A search can take a minute,
@@ -180,7 +181,7 @@ fn compute(operator: Operator, work: Work) -> Outcome? {
   ranked = computed else fail error.new(503, "the search was interrupted")
   for run, rows in ranked.value {
     for batch, batch_rows in rows.chunks(chunk_rows * chunks_per_change) {
-      is_wanted = database.change(rules.no_caller(), (state, tx) => {
+      is_pending = database.change(rules.no_caller(), (state, tx) => {
         save_rows(
           edit state,
           edit tx,
@@ -192,7 +193,7 @@ fn compute(operator: Operator, work: Work) -> Outcome? {
         )
       })
 
-      if not is_wanted { return none }
+      if not is_pending { return none }
     }
   }
 

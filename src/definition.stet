@@ -64,7 +64,7 @@ pub spec fn is_near_miss(plan: Plan, criteria: Criteria, row: NearMiss) -> Bool 
 }
 
 // Whether `row` lands near the filter's receiver, and its transmitter contributes to it.
-pub spec fn is_wanted(filter: Filter, row: NearMiss) -> Bool {
+pub spec fn is_match(filter: Filter, row: NearMiss) -> Bool {
   (filter.receiver is none or filter.receiver == some(row.receiver))
     and if filter.transmitter is some(transmitter) { contributes(transmitter, row) }
 }
@@ -73,8 +73,8 @@ pub spec fn contributes(transmitter: Int, row: NearMiss) -> Bool {
   any term in row.terms { term.transmitter == transmitter }
 }
 
-pub spec fn wanted_rows(filter: Filter, rows: [NearMiss]) -> [NearMiss] {
-  rows.filter(row => is_wanted(filter, row))
+pub spec fn matching_rows(filter: Filter, rows: [NearMiss]) -> [NearMiss] {
+  rows.filter(row => is_match(filter, row))
 }
 
 pub spec fn times_listed(rows: [NearMiss], row: NearMiss) -> Int { rows.count(each => each == row) }

@@ -8,7 +8,7 @@ import server/verbs { Verbs }
 import ./access
 import ./filter { Filter }
 import ./listing { with_listing }
-import ./names { Coordinator }
+import ./requests { Coordinator }
 import ./paging { Cursor }
 import ./ranking { Ranking }
 import ./sheet { columns, new_sheet, write_row }
@@ -24,15 +24,15 @@ pub fn add_routes(edit router: http.Router<Text>) {
   )
 }
 
-data WantedDownload { sort: Ranking = :closeness, receiver: Text?, transmitter: Text? }
-WantedDownload is http.Query { null_is_none = false }
+data DownloadQuery { sort: Ranking = :closeness, receiver: Text?, transmitter: Text? }
+DownloadQuery is http.Query { null_is_none = false }
 
 const download_batch = 5_000
 const downloads_per_owner = 4
 
 // A download holds a batch of rows for as long as its client takes, which is far more memory than
 // the server's own limit on streams allows for. So a coordinator's downloads take turns.
-fn download(caller: Coordinator<WantedDownload>, edit out: http.Stream, request: Request, id: Str) {
+fn download(caller: Coordinator<DownloadQuery>, edit out: http.Stream, request: Request, id: Str) {
   owner = caller.signed_in.id
   sent = slots.run_when_free("downloads of {owner}", () => downloads_per_owner, 10m, () => {
     send_sheet(caller.signed_in, edit out, request, id, caller.query)
@@ -50,9 +50,9 @@ fn send_sheet(
   edit out: http.Stream,
   request: Request,
   id: Str,
-  wanted: WantedDownload,
+  query: DownloadQuery,
 ) {
-  names = Filter { receiver: wanted.receiver, transmitter: wanted.transmitter }
+  names = Filter { receiver: query.receiver, transmitter: query.transmitter }
   listing = with_listing(caller, request, id, names, (_, _, found) => found)
   report = listing.report
   head = http.bytes(200, sheets.content_type, [])
@@ -69,7 +69,7 @@ fn send_sheet(
       page = database.read(request, state => {
         viewer = access.viewer_for(caller)
         _ = access.report(state, viewer, id)  // This fails if it has been deleted.
-        listing.page(state, viewer, cursor, wanted.sort, download_batch)
+        listing.page(state, viewer, cursor, query.sort, download_batch)
       })
 
       for row in page.rows {

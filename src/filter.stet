@@ -1,6 +1,6 @@
 // Narrows a report to one receiver's rows, one transmitter's, or those of both.
 import error
-import ./definition { is_ranked, is_wanted, times_listed, wanted_rows }
+import ./definition { is_ranked, is_match, times_listed, matching_rows }
 import ./paging { Cursor, times_unread }
 import ./plan { Channel, Plan }
 import ./product { NearMiss }
@@ -44,7 +44,7 @@ fn position_of(field: Str, channels: [Channel], name: Text?) -> Size? {
 }
 
 pub fn keeps(filter: Filter, row: NearMiss) -> Bool {
-  claim result == is_wanted(filter, row)
+  claim result == is_match(filter, row)
 
   if filter.receiver is some(receiver) and row.receiver != receiver { return false }
   transmitter = filter.transmitter else return true
@@ -54,7 +54,7 @@ pub fn keeps(filter: Filter, row: NearMiss) -> Bool {
 // Whether `narrowed` has the matching rows of each of `runs`.
 pub spec fn narrows(filter: Filter, runs: [List<NearMiss>], narrowed: [List<NearMiss>]) -> Bool {
   narrowed.size == runs.size
-    and every run in 0..runs.size { narrowed[run] == wanted_rows(filter, runs[run]) }
+    and every run in 0..runs.size { narrowed[run] == matching_rows(filter, runs[run]) }
 }
 
 // A reader at the start has each matching row to come as often as the report has it, and no other.
@@ -67,7 +67,7 @@ pub proof fn leaves_just_matches(
 ) {
   require narrows(filter, runs, narrowed), start.positions.all(at => at == 0)
   claim times_unread(narrowed, start, row)
-    == if is_wanted(filter, row) { times_unread(runs, start, row) } else { 0 }
+    == if is_match(filter, row) { times_unread(runs, start, row) } else { 0 }
 }
 
 // Narrowed runs have what paging needs.

@@ -2,7 +2,7 @@
 import error
 import server/http { Request, SignedIn }
 import ./access { Viewer }
-import ./definition { wanted_rows }
+import ./definition { matching_rows }
 import ./filter { Filter, keeps_order, look_up, narrows }
 import ./matches { Matches }
 import ./paging { Cursor, Page }
@@ -34,7 +34,7 @@ pub fn with_listing<R: Copy + Owned>(
 pub spec fn Listing.is_from(self, state: State, viewer: Viewer, ranked: [List<NearMiss>]) -> Bool {
   @runs.size == ranked.size and @run_sizes.size == ranked.size and every run in 0..ranked.size {
     @runs[run].are_from(state, viewer, @filter, ranked[run])
-      and @run_sizes[run] == wanted_rows(@filter, ranked[run]).size
+      and @run_sizes[run] == matching_rows(@filter, ranked[run]).size
   }
 }
 
@@ -90,8 +90,8 @@ pub fn Listing.page(
     invariant every ranked: List<List<NearMiss>> {
       if cursor.fits(@run_sizes) and @is_from(state, viewer, ranked) {
         every i in 0..run {
-          (at, wanted) = (cursor.positions[i], wanted_rows(@filter, ranked[i]))
-          windows[i] == wanted[at..min(at + limit, wanted.size)]
+          (at, matching) = (cursor.positions[i], matching_rows(@filter, ranked[i]))
+          windows[i] == matching[at..min(at + limit, matching.size)]
         }
       }
     }

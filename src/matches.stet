@@ -4,7 +4,7 @@
 // pass counts them, which takes a fraction of a second for a million rows. After that, only the
 // chunks that have the rows in question are read.
 import ./access { Viewer }
-import ./definition { wanted_rows }
+import ./definition { matching_rows }
 import ./filter { Filter, keeps }
 import ./product { NearMiss }
 import ./runs
@@ -27,12 +27,12 @@ pub spec fn Matches.are_from(
     and @run_size == whole.size
     and saved.has_run(state, viewer.owner(), @id, @run, whole)
     and @before.size == whole.size.ceil_div(chunk_rows) + 1
-    and every i in 0..@before.size { @before[i] == wanted_before(filter, whole, i).size }
+    and every i in 0..@before.size { @before[i] == matching_before(filter, whole, i).size }
 }
 
 // The matching rows in the chunks before this one.
-spec fn wanted_before(filter: Filter, whole: [NearMiss], position: Int) -> [NearMiss] {
-  wanted_rows(filter, whole[..(position * chunk_rows).clamp(0, whole.size)])
+spec fn matching_before(filter: Filter, whole: [NearMiss], position: Int) -> [NearMiss] {
+  matching_rows(filter, whole[..(position * chunk_rows).clamp(0, whole.size)])
 }
 
 // Reads the whole run, unless the filter is empty.
@@ -57,7 +57,7 @@ pub fn Matches.find(
     invariant before.size == position + 1
     invariant every whole: List<NearMiss> {
       if saved.has_run(state, viewer.owner(), id, run, whole) and whole.size == run_size {
-        every i in 0..before.size { before[i] == wanted_before(filter, whole, i).size }
+        every i in 0..before.size { before[i] == matching_before(filter, whole, i).size }
       }
     }
 
@@ -79,7 +79,7 @@ pub fn Matches.size(self) -> Size { @before[@before.size - 1] }
 pub fn Matches.read(self, state: State, viewer: Viewer, from: Size, to: Size) -> List<NearMiss> {
   claim every whole: List<NearMiss> {
     if succeeds and @are_from(state, viewer, @filter, whole) and from <= to <= @size() {
-      result == wanted_rows(@filter, whole)[from..to]
+      result == matching_rows(@filter, whole)[from..to]
     }
   }
 
@@ -87,7 +87,7 @@ pub fn Matches.read(self, state: State, viewer: Viewer, from: Size, to: Size) ->
   for position in 0..@before.size - 1 {
     invariant every whole: List<NearMiss> {
       if @are_from(state, viewer, @filter, whole) and from <= to {
-        done = wanted_before(@filter, whole, position)
+        done = matching_before(@filter, whole, position)
         rows == done[min(from, done.size)..min(to, done.size)]
       }
     }

@@ -5,7 +5,7 @@ import server/http { Created, Reply, Request, Response }
 import server/private_rows { Private }
 import server/verbs { Verbs }
 import ./access { Viewer }
-import ./names { Coordinator, NoBody }
+import ./requests { Coordinator, NoBody }
 import ./plan { Channels, Name, Plan, by_name }
 import ./saved
 import ./state { PlanHead, State, database }
@@ -33,7 +33,7 @@ fn Upload.to_plan(self) -> Plan {
   }
 }
 
-data PlanSummary is Json { id: Text, name: Text, revision: Int }
+data PlanHeadReply is Json { id: Text, name: Text, revision: Int }
 
 data PlanReply is Json {
   id: Text,
@@ -58,7 +58,7 @@ fn revise(caller: Coordinator, request: Request, id: Str, upload: Upload) -> Res
   })
 }
 
-fn add_revision(edit state: State, viewer: Viewer, id: Str, new: Plan) -> PlanSummary {
+fn add_revision(edit state: State, viewer: Viewer, id: Str, new: Plan) -> PlanHeadReply {
   latest = access.plan_head(state, viewer, id).revision
   save_revision(edit state, viewer, id, latest + 1, new)
 }
@@ -69,11 +69,11 @@ fn save_revision(
   id: Str,
   revision: Int,
   new: Plan,
-) -> PlanSummary {
+) -> PlanHeadReply {
   owner = viewer.owner()
   state.revisions.insert((owner, id, revision), Private(owner, new))
   state.plans.put((owner, id), Private(owner, PlanHead { name: new.name, revision }))
-  PlanSummary { id, name: new.name, revision }
+  PlanHeadReply { id, name: new.name, revision }
 }
 
 fn take_back(
@@ -153,18 +153,18 @@ fn delete(caller: Coordinator, request: Request, _body: NoBody, id: Str) -> Resp
 }
 
 type PageSize = Int where 1 <= it <= 200
-data Wanted is http.Query { cursor: Text = "", limit: PageSize = 50 }
+data ListQuery is http.Query { cursor: Text = "", limit: PageSize = 50 }
 
-data PlanList { plans: List<PlanSummary>, next: Text? }
+data PlanList { plans: List<PlanHeadReply>, next: Text? }
 PlanList is Json { writes_null = true }
 
-fn list(caller: Coordinator<Wanted>, request: Request) -> PlanList {
+fn list(caller: Coordinator<ListQuery>, request: Request) -> PlanList {
   database.read(request, state => {
     viewer = access.viewer_for(caller.signed_in)
     rows = state.plans.all().under(viewer.owner())
     page = rows.page(caller.query.cursor, caller.query.limit, ((_, id), stored) => {
       head = try viewer.read(stored)
-      PlanSummary { id, name: head.name, revision: head.revision }
+      PlanHeadReply { id, name: head.name, revision: head.revision }
     })
 
     PlanList { plans: page.items, next: page.next }

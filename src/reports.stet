@@ -6,7 +6,7 @@ import server/private_rows { Private }
 import server/verbs { Verbs }
 import ./access { Viewer }
 import ./computing { max_products, max_rows }
-import ./names { Coordinator, NoBody }
+import ./requests { Coordinator, NoBody }
 import ./plan { Hertz }
 import ./product { Criteria, Order, OrderLimits, are_within, count_products }
 import ./runs

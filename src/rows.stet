@@ -5,7 +5,7 @@ import server/http { Request }
 import server/verbs { Verbs }
 import ./filter { Filter, cursor_scope }
 import ./listing { with_listing }
-import ./names { Coordinator }
+import ./requests { Coordinator }
 import ./paging { Cursor }
 import ./plan { Plan }
 import ./product { NearMiss }
@@ -17,7 +17,7 @@ pub fn add_routes(edit router: http.Router<Text>) {
 
 type PageSize = Int where 1 <= it <= 5_000
 
-data Wanted {
+data PageQuery {
   sort: Ranking = :closeness,
   cursor: Text = "",
   limit: PageSize = 100,
@@ -26,7 +26,7 @@ data Wanted {
 }
 
 // An empty name is refused, like any other that isn't in the plan.
-Wanted is http.Query { null_is_none = false }
+PageQuery is http.Query { null_is_none = false }
 
 data TermReply { transmitter: Text, coefficient: Int }
 
@@ -43,18 +43,18 @@ data RowReply {
 data PageReply { revision: Int, row_count: Int, rows: List<RowReply>, next: Text? }
 PageReply is Json { writes_null = true }
 
-fn show_page(caller: Coordinator<Wanted>, request: Request, id: Str) -> PageReply {
-  wanted = caller.query
-  names = Filter { receiver: wanted.receiver, transmitter: wanted.transmitter }
+fn show_page(caller: Coordinator<PageQuery>, request: Request, id: Str) -> PageReply {
+  query = caller.query
+  names = Filter { receiver: query.receiver, transmitter: query.transmitter }
   with_listing(caller.signed_in, request, id, names, (state, viewer, listing) => {
     scope = cursor_scope(listing.filter, id)
     cursor = error.check_field(
       "cursor",
-      Cursor.parse(wanted.cursor, scope, listing.run_sizes),
+      Cursor.parse(query.cursor, scope, listing.run_sizes),
       "isn't from this report, with this receiver and transmitter",
     )
 
-    page = listing.page(state, viewer, cursor, wanted.sort, wanted.limit)
+    page = listing.page(state, viewer, cursor, query.sort, query.limit)
     PageReply {
       revision: listing.report.revision,
       row_count: listing.run_sizes.sum(),

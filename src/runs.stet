@@ -1,7 +1,7 @@
 // Saves a report's runs in chunks, and makes sure that none is missing when it's marked ready.
 //
-// Reading a whole report in one change would hold up every other writer. So each batch is tested as
-// it's saved, and then only the end of each run. saved.stet proves that that's enough.
+// Reading a whole report in one change would hold up every other writer. So each batch is checked
+// as it's saved, and then only the end of each run. saved.stet proves that that's enough.
 import server/private_rows { Private }
 import ./access { Viewer }
 import ./product { NearMiss, Order }

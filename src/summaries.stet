@@ -3,7 +3,7 @@ import json { Json }
 import server/http { Request }
 import server/verbs { Verbs }
 import ./access { Viewer }
-import ./names { Coordinator }
+import ./requests { Coordinator }
 import ./passes
 import ./product { NearMiss }
 import ./ready { Ready, ready_report }

@@ -63,7 +63,7 @@ test "a summary covers every chunk of every run" with scenarios {
   })
 }
 
-// A slow model, written from the ticket.
+// A slow model of a summary, as README.md describes one.
 fn model_entry(name: Str, rows: [NearMiss]) -> Entry {
   Entry {
     name,

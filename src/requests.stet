@@ -1,5 +1,6 @@
-// Refuses a name that a route for plans or reports doesn't take. The library would ignore one in a
-// query, or in a body that the handler doesn't read.
+// What the routes for plans and reports take from a request: a `Coordinator` with their query, and
+// a DELETE's `NoBody`. Each refuses a name that the route doesn't take. The library would ignore
+// one in a query, or in a body that the handler doesn't read.
 import error
 import format
 import json { Json }
