@@ -1,5 +1,7 @@
 // Who may do what: a coordinator may do anything with their own plans and reports, and nothing with
 // anyone else's. Handlers look inside rows only through these functions.
+part proofs/access
+
 import error
 import server/http
 import server/private_rows { Private, Reader }

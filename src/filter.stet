@@ -1,4 +1,6 @@
 // Narrows a report to one receiver's rows, one transmitter's, or those of both.
+part proofs/filter
+
 import error
 import ./definition { is_ranked, is_match, times_listed, matching_rows }
 import ./paging { Cursor, times_unread }
@@ -55,30 +57,6 @@ pub fn keeps(filter: Filter, row: NearMiss) -> Bool {
 pub spec fn narrows(filter: Filter, runs: [List<NearMiss>], narrowed: [List<NearMiss>]) -> Bool {
   narrowed.size == runs.size
     and every run in 0..runs.size { narrowed[run] == matching_rows(filter, runs[run]) }
-}
-
-// A reader at the start has each matching row to come as often as the report has it, and no other.
-pub proof fn leaves_just_matches(
-  filter: Filter,
-  runs: [List<NearMiss>],
-  narrowed: [List<NearMiss>],
-  start: Cursor,
-  row: NearMiss,
-) {
-  require narrows(filter, runs, narrowed), start.positions.all(at => at == 0)
-  claim times_unread(narrowed, start, row)
-    == if is_match(filter, row) { times_unread(runs, start, row) } else { 0 }
-}
-
-// Narrowed runs have what paging needs.
-pub proof fn keeps_order(
-  filter: Filter,
-  runs: [List<NearMiss>],
-  narrowed: [List<NearMiss>],
-  ranking: Ranking,
-) {
-  require narrows(filter, runs, narrowed), is_split_by_order(runs), are_ranked(ranking, runs)
-  claim is_split_by_order(narrowed) and are_ranked(ranking, narrowed)
 }
 
 // Returns what a cursor begins with, which differs for each report and filter. Without a filter

@@ -17,7 +17,6 @@ import ./accounts
 import ./computing
 import ./downloads
 import ./plans
-import ./privacy
 import ./reports
 import ./rows
 import ./state { database }

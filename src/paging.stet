@@ -59,12 +59,6 @@ pub fn Cursor.parse(text: Str, scope: Str, run_sizes: [Size]) -> Cursor? {
   Cursor { positions }
 }
 
-// A reader who sends back a page's cursor goes on from the same place.
-pub proof fn Cursor.reads_back(self, scope: Str, run_sizes: [Size]) {
-  require run_sizes.size > 0, @fits(run_sizes)
-  claim Cursor.parse(@to_text(scope), scope, run_sizes) == self
-}
-
 // `next` is none after the report's last row.
 pub data Page { rows: List<NearMiss>, next: Cursor? }
 
@@ -134,22 +128,6 @@ pub fn Cursor.page(
 ) -> Page {
   require windows.size == @positions.size
 
-  // The page has exactly the rows that the cursor moves past, so none is skipped or repeated.
-  claim if is_split_by_order(windows) {
-    every run in 0..windows.size {
-      moved = result.position(run_sizes, run) - @positions[run]
-      0 <= moved <= windows[run].size and rows_of_run(result.rows, run) == windows[run][..moved]
-    }
-  }
-
-  // A page is only short if it has all that was left in the windows.
-  claim result.rows.size <= limit
-  claim if result.rows.size < limit {
-    every run in 0..windows.size {
-      result.position(run_sizes, run) == @positions[run] + windows[run].size
-    }
-  }
-
   claim every runs: List<List<NearMiss>> {
     if has_sizes(runs, run_sizes)
         and @has_windows(runs, windows, limit)
@@ -162,6 +140,16 @@ pub fn Cursor.page(
   claim every runs: List<List<NearMiss>> {
     if has_sizes(runs, run_sizes) and @has_windows(runs, windows, limit) {
       result.is_filled(run_sizes, limit)
+    }
+  }
+
+  // `follows` is only claimed of runs that were saved in ranked order, and no proof shows that the
+  // store's were. Even if they weren't, no row is skipped or repeated, since the page has exactly
+  // the rows that the cursor moves past.
+  claim if is_split_by_order(windows) {
+    every run in 0..windows.size {
+      moved = result.position(run_sizes, run) - @positions[run]
+      0 <= moved <= windows[run].size and rows_of_run(result.rows, run) == windows[run][..moved]
     }
   }
 

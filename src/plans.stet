@@ -1,4 +1,6 @@
 // The routes for a coordinator's plans.
+part proofs/plans
+
 import error
 import json { Json }
 import server/http { Created, Reply, Request, Response }
@@ -123,20 +125,6 @@ fn remove_revision(edit state: State, viewer: Viewer, id: Str, revision: Int) {
   name = access.revision(state, viewer, id, revision - 1).name
   state.revisions.remove((owner, id, revision))
   state.plans.put((owner, id), Private(owner, PlanHead { name, revision: revision - 1 }))
-}
-
-// Proves that taking back an upload leaves every row as it was before it. Nothing calls this.
-pub fn upload_and_take_back(edit state: State, viewer: Viewer, id: Str, new: Plan) {
-  claim if succeeds and saved.has_each_latest(old state) {
-    identical(state, State { ..old state, plans: state.plans, revisions: state.revisions })
-      and every key: (Text, Text) { identical(state.plans.row(key), (old state).plans.row(key)) }
-      and every key: (Text, Text, Int) {
-        identical(state.revisions.row(key), (old state).revisions.row(key))
-      }
-  }
-
-  uploaded = add_revision(edit state, viewer, id, new)
-  remove_revision(edit state, viewer, id, uploaded.revision)
 }
 
 fn delete(caller: Coordinator, request: Request, _body: NoBody, id: Str) -> Response {

@@ -2,6 +2,8 @@
 //
 // A report is kept as one *run* of rows for each product order. The two rankings agree about rows
 // of the same order, so a run is sorted once, and either ranking is a merge of the runs.
+part proofs/ranking
+
 import ./definition { is_ranked, ranks_before, times_listed }
 import ./product { NearMiss, Order, Term, lowest_order }
 
@@ -13,18 +15,6 @@ pub fn Ranking.precedes(self, a: NearMiss, b: NearMiss) -> Bool {
   claim result == ranks_before(self, a, b)
 
   (@major_key(a), minor_key(a)) < (@major_key(b), minor_key(b))
-}
-
-pub proof fn Ranking.is_total_order(self, a: NearMiss, b: NearMiss, c: NearMiss) {
-  claim not @precedes(a, a)
-  claim if a.terms != b.terms or a.receiver != b.receiver { @precedes(a, b) != @precedes(b, a) }
-  claim if @precedes(a, b) and @precedes(b, c) { @precedes(a, c) }
-}
-
-pub proof fn rankings_agree_within_a_run(a: NearMiss, b: NearMiss) {
-  claim if a.order == b.order {
-    Ranking.closeness.precedes(a, b) == Ranking.order.precedes(a, b)
-  }
 }
 
 fn Ranking.major_key(self, row: NearMiss) -> (Int, Int) {

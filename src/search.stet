@@ -1,4 +1,6 @@
 // Finds a plan's near misses, by trying every product that the chosen limits allow.
+part proofs/search
+
 import ./coverage { Band, Coverage }
 import ./definition {
   are_different_near_misses, frequency_of, has_more_near_misses_than, is_allowed, is_near_miss,
@@ -86,18 +88,6 @@ spec fn comes_before(terms: [Term], start: [Term], transmitter: Int, coefficient
 // 1 if `row` is a near miss in the part of the search that's meant, and otherwise 0.
 spec fn Search.due(self, row: NearMiss, is_meant: Bool) -> Int {
   if is_meant and is_near_miss(@plan, @criteria, row) { 1 } else { 0 }
-}
-
-// The search's loops reach the next term of any near miss.
-proof fn Search.next_term_is_tried(self, start: [Term], row: NearMiss) {
-  claim if is_near_miss(@plan, @criteria, row)
-      and begins_with(row.terms, start)
-      and row.terms.size > start.size {
-    next = row.terms[start.size]
-    1 <= next.coefficient.abs() <= @criteria.max_order_for(start.size + 1) - order_of(start)
-      and next.transmitter < @plan.transmitters.size
-      and (start.size == 0 or start[start.size - 1].transmitter < next.transmitter)
-  }
 }
 
 // Adds the near misses of the product `terms`, and of every longer one that begins with it.

@@ -1,5 +1,11 @@
-// Why a merge of each run's window is the right page of the whole report.
+// Why a cursor reads back, and a merge of each run's window is the right page of the whole report.
 part of paging
+
+// A reader who sends back a page's cursor goes on from the same place.
+pub proof fn Cursor.reads_back(self, scope: Str, run_sizes: [Size]) {
+  require run_sizes.size > 0, @fits(run_sizes)
+  claim Cursor.parse(@to_text(scope), scope, run_sizes) == self
+}
 
 // Whether `page` takes `taken` rows from each run, starting at `cursor`.
 spec fn Page.takes(self, runs: [List<NearMiss>], cursor: Cursor, taken: [Size]) -> Bool {

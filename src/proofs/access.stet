@@ -1,10 +1,6 @@
 // Proves that looking up a plan, a revision or a report tells a coordinator nothing about anyone
 // else's, even by a refusal. Nothing calls this code.
-import error
-import server/private_rows { Private }
-import ./access { Viewer }
-import ./plan { Plan }
-import ./state { PlanHead, Report, State }
+part of access
 
 // The lookups in access.stet that a route can make by an id from the request.
 pub type Lookup = plan_head(Text) | revision(Text, Int) | report(Text)
@@ -13,9 +9,9 @@ type Answer = plan_head(PlanHead) | revision(Plan) | report(Report) | refused(er
 
 fn answer(state: State, viewer: Viewer, lookup: Lookup) -> Answer {
   match lookup {
-    :plan_head(id) => Answer.plan_head(access.plan_head(state, viewer, id))
-    :revision(id, number) => Answer.revision(access.revision(state, viewer, id, number))
-    :report(id) => Answer.report(access.report(state, viewer, id))
+    :plan_head(id) => Answer.plan_head(plan_head(state, viewer, id))
+    :revision(id, number) => Answer.revision(revision(state, viewer, id, number))
+    :report(id) => Answer.report(report(state, viewer, id))
   } catch refusal {
     :refused(refusal)
   }
