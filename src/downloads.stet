@@ -8,9 +8,9 @@ import server/verbs { Verbs }
 import ./access
 import ./filter { Filter }
 import ./listing { with_listing }
-import ./requests { Coordinator }
 import ./paging { Cursor }
 import ./ranking { Ranking }
+import ./requests { Coordinator }
 import ./sheet { columns, new_sheet, write_row }
 import ./state { database }
 

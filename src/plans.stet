@@ -7,8 +7,8 @@ import server/http { Created, Reply, Request, Response }
 import server/private_rows { Private }
 import server/verbs { Verbs }
 import ./access { Viewer }
-import ./requests { Coordinator, NoBody }
 import ./plan { Channels, Name, Plan, by_name }
+import ./requests { Coordinator, NoBody }
 import ./saved
 import ./state { PlanHead, State, database }
 

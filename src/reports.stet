@@ -6,9 +6,9 @@ import server/private_rows { Private }
 import server/verbs { Verbs }
 import ./access { Viewer }
 import ./computing { max_products, max_rows }
-import ./requests { Coordinator, NoBody }
 import ./plan { Hertz }
 import ./product { Criteria, Order, OrderLimits, are_within, count_products }
+import ./requests { Coordinator, NoBody }
 import ./runs
 import ./state { Report, State, database }
 

@@ -5,11 +5,11 @@ import server/http { Request }
 import server/verbs { Verbs }
 import ./filter { Filter, cursor_scope }
 import ./listing { with_listing }
-import ./requests { Coordinator }
 import ./paging { Cursor }
 import ./plan { Plan }
 import ./product { NearMiss }
 import ./ranking { Ranking }
+import ./requests { Coordinator }
 
 pub fn add_routes(edit router: http.Router<Text>) {
   router.read("GET /reports/:id/rows", show_page)

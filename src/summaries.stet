@@ -3,10 +3,10 @@ import json { Json }
 import server/http { Request }
 import server/verbs { Verbs }
 import ./access { Viewer }
-import ./requests { Coordinator }
 import ./passes
 import ./product { NearMiss }
 import ./ready { Ready, ready_report }
+import ./requests { Coordinator }
 import ./runs
 import ./state { State, chunk_rows, database }
 import ./summary { Figures, Summary }
